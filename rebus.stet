@@ -1,0 +1,1 @@
+// Compares a solver's guesses with an Italian rebus, and chooses hints.
