@@ -1,0 +1,61 @@
+// Reduces text to what counts in a rebus: its letters, and where they're divided.
+
+import unicode
+
+// A stretch of letters, from `start` up to but not including `end`.
+pub data Span { start: Size, end: Size } where start <= end
+
+pub fn Span.size(self) -> Size { @end - @start }
+
+// A string of letters, divided into parts. Those are a phrase's words, or a first reading's pieces.
+pub type Reading { pub readonly letters: List<Char> = [], pub readonly parts: List<Span> = [] }
+  claim every span in @parts { span.start < span.end <= @letters.size }
+
+pub fn Reading.empty() -> Reading { Reading {} }
+
+// Reads a text as words, in lower case and without accents.
+pub fn Reading.of_words(text: Str) -> Reading {
+  var reading = Reading {}, word = List<Char>()
+  for c in unicode.fold_full(unicode.nfkd(text)).chars {
+    match role_of(c) {
+      :letter => word.push(c)
+      :ignored => {}
+      :divider => {
+        reading.add_part(word)
+        word.clear()
+      }
+    }
+  }
+
+  reading.add_part(word)
+  reading
+}
+
+// Adds a part at the end, unless it has no letters.
+pub fn Reading.add_part(edit self, letters: [Char]) {
+  if letters.is_empty() { return }
+  start = @letters.size
+  @letters.extend(letters)
+  @parts.push(Span { start, end: @letters.size })
+}
+
+pub fn Reading.at(self, span: Span) -> [Char] {
+  require span.end <= @letters.size
+
+  @letters[span.start..span.end]
+}
+
+pub fn letters_of(text: Str) -> List<Char> { Reading.of_words(text).letters }
+
+type Role = letter | ignored | divider
+
+// `c` comes from decomposed text, in which an accent is a character of its own.
+fn role_of(c: Char) -> Role {
+  if unicode.is_default_ignorable(c) { return :ignored }
+  match unicode.category(c) {
+    :nonspacing_mark | :spacing_mark | :enclosing_mark => :ignored
+    // Unicode calls some apostrophes letters, such as U+02BC.
+    :modifier_letter => :divider
+    else => if unicode.is_letter(c) or unicode.is_digit(c) { :letter } else { :divider }
+  }
+}

@@ -1,0 +1,34 @@
+// Returns a text's words as they're read, with one space between them.
+fn normalized(text: Str) -> Text {
+  reading = Reading.of_words(text)
+  var out = ""
+  for span in reading.parts {
+    if not out.is_empty() { out.push(' ') }
+    for c in reading.at(span) { out.push_char(c) }
+  }
+
+  out
+}
+
+test normalized {
+  ""                        => ""
+  " ...!? "                 => ""
+  "  Salire,le   SCALE! "   => "salire le scale"
+  "àèéìòù ÀÈÉÌÒÙ"           => "aeeiou aeeiou"
+  "te\u{300} perche\u{301}" => "te perche"
+  "caffe' caffe` caffe´"    => "caffe caffe caffe"
+  "l'amo l’amo l\u{2bc}amo" => "l amo l amo l amo"
+  "«italo-greco»…"          => "italo greco"
+  "sca\u{ad}le\u{a0}mobili" => "scale mobili"
+  "\u{fb01}ore"             => "fiore"
+  "7 nani"                  => "7 nani"
+  "Π greco"                 => "π greco"
+}
+
+test "reading a text again changes nothing" (text: Text) {
+  expect normalized(normalized(text)) == normalized(text)
+}
+
+test "a space between two texts adds no letter and loses none" (left: Text, right: Text) {
+  expect letters_of("{left} {right}") == letters_of(left) + letters_of(right)
+}
