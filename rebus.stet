@@ -1,1 +1,3 @@
 // Compares a solver's guesses with an Italian rebus, and chooses hints.
+
+import ./puzzle

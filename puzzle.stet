@@ -1,0 +1,66 @@
+// A rebus as its author wrote it. Only a sound one can be built.
+
+import ./letters { Reading, letters_of }
+
+// Whether a piece's letters are printed on the picture, or are a word for something that it shows.
+pub type PieceKind = printed | pictured
+
+// One piece of the first reading.
+pub data Piece { kind: PieceKind, text: Text }
+
+// Why a rebus is refused. Pieces and letters are counted from 0.
+pub type BadPuzzle =
+  // This piece has no letters.
+  | empty_piece(Size)
+  // No piece is pictured, so nothing is hidden.
+  | no_pictures
+  // The readings agree up to this letter, where they differ or one of them ends.
+  | readings_differ(Size)
+
+// A checked rebus. It never changes, so any number of threads can start sessions from one.
+pub type Puzzle {
+  pub readonly kinds: List<PieceKind>,
+  // Divided into pieces.
+  pub readonly first: Reading,
+  // Divided into the phrase's words.
+  pub readonly second: Reading,
+  pub readonly phrase: Text,
+}
+  claim @kinds.size == @first.parts.size
+  // **Same letters.**
+  claim @first.letters == @second.letters
+
+// Checks a rebus. `pieces` is its first reading, and `phrase` is its answer.
+export fn Puzzle.new(pieces: [Piece], phrase: Str) -> Puzzle fails BadPuzzle {
+  // **Same letters.** A rebus is accepted only if its readings agree, and they're never blamed
+  // if they do.
+  spec readings_agree = pieces.flat_map(piece => letters_of(piece.text)) == letters_of(phrase)
+  claim if succeeds { readings_agree and result.phrase == phrase }
+  claim if fails :readings_differ(_) { not readings_agree }
+
+  first = first_reading(pieces)
+  second = Reading.of_words(phrase)
+  if not pieces.any(piece => piece.kind is :pictured) { fail :no_pictures }
+  if first.letters != second.letters {
+    fail :readings_differ(first.letters.common_prefix(second.letters).size)
+  }
+
+  Puzzle { kinds: pieces.map(piece => piece.kind), first, second, phrase }
+}
+
+fn first_reading(pieces: [Piece]) -> Reading fails BadPuzzle {
+  var reading = Reading.empty()
+  for index, piece in pieces {
+    invariant reading.parts.size == index
+    invariant reading.letters == pieces[..index].flat_map(done => letters_of(done.text))
+
+    spelled = letters_of(piece.text)
+    if spelled.is_empty() { fail :empty_piece(index) }
+    reading.add_part(spelled)
+  }
+
+  reading
+}
+
+// Returns how many letters each word of the answer has. It's usually printed above the picture.
+export fn Puzzle.diagram(self) -> List<Size> { @second.parts.map(word => word.size()) }

@@ -1,0 +1,29 @@
+import ./samples { dragon, rebus_of, stairs }
+
+test "the diagram counts the letters of each word" {
+  expect stairs().diagram() == [6, 2, 5]
+  expect dragon().diagram() == [5, 7]
+  expect rebus_of("lama RE", "L'amare").diagram() == [1, 5]
+}
+
+test "spaces, punctuation, case and accents needn't agree" {
+  expect rebus_of("C ali CE di vino", "  CÀLICE... divino!") succeeds
+  pieces = [Piece { kind: :printed, text: "C." }, Piece { kind: :pictured, text: "l'amo, re" }]
+  expect Puzzle.new(pieces, "Clamore") succeeds
+}
+
+test "readings with different letters are refused at the first difference" {
+  expect rebus_of("S ali re", "Salite") fails :readings_differ(4)
+  expect rebus_of("S ali re", "Saline") fails :readings_differ(4)
+  expect rebus_of("S re ali", "Salire") fails :readings_differ(1)
+  expect rebus_of("S ali re", "Salir") fails :readings_differ(5)
+  expect rebus_of("S ali re", "Salirei") fails :readings_differ(6)
+  expect rebus_of("S ali re", "Salire 2") fails :readings_differ(6)
+  expect rebus_of("S ali re", "") fails :readings_differ(0)
+}
+
+test "a rebus needs a picture, and every piece needs a letter" {
+  expect rebus_of("", "") fails :no_pictures
+  expect rebus_of("SA LE", "Sale") fails :no_pictures
+  expect rebus_of("S ali - re", "Salire") fails :empty_piece(2)
+}
