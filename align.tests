@@ -1,0 +1,34 @@
+import ./samples { dragon, rebus_of, stairs }
+
+fn right_in(puzzle: Puzzle, guess: Str) -> List<Size> {
+  right_pieces(puzzle, Reading.of_words(guess))
+}
+
+test "a picture's word is right by itself, in any order and among other words" {
+  expect right_in(stairs(), "ali") == [1]
+  expect right_in(stairs(), "ESCA, poi forse ali?") == [1, 4]
+  expect right_in(dragon(), each("tè", "te", "TE'")) == [5]
+}
+
+test "a stretch of either reading has the pieces inside it" {
+  expect right_in(stairs(), "salire") == [1, 2]
+  expect right_in(stairs(), "le scale") == [4]
+  expect right_in(stairs(), "S ali re L amo LE") == [1, 2]
+  expect right_in(stairs(), "sa lirel escale") == [1, 2, 4]
+}
+
+test "letters that happen to be inside another word aren't right" {
+  expect right_in(stairs(), each("alibi", "regina", "pesca", "mare", "per Elisa")) == []
+}
+
+test "printed letters and parts of a picture's word solve nothing" {
+  expect right_in(stairs(), each("", "S L LE", "al", "scale")) == []
+}
+
+test "a picture's word may be several words" {
+  expect right_in(rebus_of("C ali CE di-vino", "Calice divino"), each("di vino", "divino")) == [3]
+}
+
+test "a word that's pictured twice is right in both places" {
+  expect right_in(rebus_of("re MA re", "Remare"), "re") == [0, 2]
+}
