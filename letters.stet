@@ -45,6 +45,11 @@ pub fn Reading.at(self, span: Span) -> [Char] {
   @letters[span.start..span.end]
 }
 
+// Whether both have the same letters, divided in the same places.
+pub fn Reading.is_same_as(self, other: Reading) -> Bool {
+  @letters == other.letters and @parts == other.parts
+}
+
 pub fn letters_of(text: Str) -> List<Char> { Reading.of_words(text).letters }
 
 type Role = letter | ignored | divider
