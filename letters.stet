@@ -50,6 +50,15 @@ pub fn Reading.is_same_as(self, other: Reading) -> Bool {
   @letters == other.letters and @parts == other.parts
 }
 
+// Whether these letters come one after another anywhere in the reading, whatever divides them.
+pub fn Reading.contains(self, wanted: [Char]) -> Bool {
+  for start in 0..=@letters.size {
+    if @letters[start..].starts_with(wanted) { return true }
+  }
+
+  false
+}
+
 pub fn letters_of(text: Str) -> List<Char> { Reading.of_words(text).letters }
 
 type Role = letter | ignored | divider

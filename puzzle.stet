@@ -1,5 +1,6 @@
 // A rebus as its author wrote it. Only a sound one can be built.
 
+import unicode
 import ./letters { Reading, letters_of }
 
 // Whether a piece's letters are printed on the picture, or are a word for something that it shows.
@@ -8,7 +9,16 @@ pub type PieceKind = printed | pictured
 // One piece of the first reading.
 pub data Piece { kind: PieceKind, text: Text }
 
-// Why a rebus is refused. Pieces and letters are counted from 0.
+// One of the author's hints.
+pub data Hint {
+  // The position of the pictured piece that it's about, counted from 0.
+  piece: Int,
+  // How much it gives away, on any scale that the whole rebus shares. Lower is gentler.
+  strength: Int,
+  text: Text,
+}
+
+// Why a rebus is refused. Pieces, hints and letters are counted from 0.
 pub type BadPuzzle =
   // This piece has no letters.
   | empty_piece(Size)
@@ -16,6 +26,12 @@ pub type BadPuzzle =
   | no_pictures
   // The readings agree up to this letter, where they differ or one of them ends.
   | readings_differ(Size)
+  // This hint is about printed letters, or about a piece that doesn't exist.
+  | hint_without_picture(Size)
+  // This hint says nothing.
+  | blank_hint(Size)
+  // This hint spells out the whole answer, in one reading or the other.
+  | hint_spells_answer(Size)
 
 // A checked rebus. It never changes, so any number of threads can start sessions from one.
 pub type Puzzle {
@@ -25,17 +41,24 @@ pub type Puzzle {
   // Divided into the phrase's words.
   pub readonly second: Reading,
   pub readonly phrase: Text,
+  pub readonly hints: List<Hint>,
 }
   claim @kinds.size == @first.parts.size
   // **Same letters.**
   claim @first.letters == @second.letters
+  claim every hint in @hints { 0 <= hint.piece < @kinds.size }
+  // **No spoiler.**
+  claim every hint in @hints { not Reading.of_words(hint.text).contains(@second.letters) }
 
 // Checks a rebus. `pieces` is its first reading, and `phrase` is its answer.
-export fn Puzzle.new(pieces: [Piece], phrase: Str) -> Puzzle fails BadPuzzle {
+export fn Puzzle.new(pieces: [Piece], phrase: Str, hints: [Hint]) -> Puzzle fails BadPuzzle {
   // **Same letters.** A rebus is accepted only if its readings agree, and they're never blamed
   // if they do.
   spec readings_agree = pieces.flat_map(piece => letters_of(piece.text)) == letters_of(phrase)
-  claim if succeeds { readings_agree and result.phrase == phrase }
+  claim if succeeds {
+    readings_agree and result.phrase == phrase and result.hints == hints
+  }
+
   claim if fails :readings_differ(_) { not readings_agree }
 
   first = first_reading(pieces)
@@ -45,7 +68,14 @@ export fn Puzzle.new(pieces: [Piece], phrase: Str) -> Puzzle fails BadPuzzle {
     fail :readings_differ(first.letters.common_prefix(second.letters).size)
   }
 
-  Puzzle { kinds: pieces.map(piece => piece.kind), first, second, phrase }
+  kinds = pieces.map(piece => piece.kind)
+  for index, hint in hints {
+    if kinds.get(hint.piece) is not some(:pictured) { fail :hint_without_picture(index) }
+    if unicode.trim(hint.text).is_empty() { fail :blank_hint(index) }
+    if Reading.of_words(hint.text).contains(second.letters) { fail :hint_spells_answer(index) }
+  }
+
+  Puzzle { kinds, first, second, phrase, hints }
 }
 
 fn first_reading(pieces: [Piece]) -> Reading fails BadPuzzle {

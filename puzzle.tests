@@ -9,7 +9,7 @@ test "the diagram counts the letters of each word" {
 test "spaces, punctuation, case and accents needn't agree" {
   expect rebus_of("C ali CE di vino", "  CÀLICE... divino!") succeeds
   pieces = [Piece { kind: :printed, text: "C." }, Piece { kind: :pictured, text: "l'amo, re" }]
-  expect Puzzle.new(pieces, "Clamore") succeeds
+  expect Puzzle.new(pieces, "Clamore", []) succeeds
 }
 
 test "readings with different letters are refused at the first difference" {
@@ -26,4 +26,24 @@ test "a rebus needs a picture, and every piece needs a letter" {
   expect rebus_of("", "") fails :no_pictures
   expect rebus_of("SA LE", "Sale") fails :no_pictures
   expect rebus_of("S ali - re", "Salire") fails :empty_piece(2)
+}
+
+fn stairs_with_second_hint(piece: Int, text: Str) -> Puzzle {
+  stairs([
+    Hint { piece: 1, strength: 1, text: "Guarda in alto" },
+    Hint { piece, strength: 1, text },
+  ])
+}
+
+test "a hint has to say something about a picture" {
+  piece = each(0, 3, 6, -1, Int.min_value(), Int.max_value())
+  expect stairs_with_second_hint(piece, "Guarda meglio") fails :hint_without_picture(1)
+  expect stairs_with_second_hint(2, each("", " \u{a0}\n")) fails :blank_hint(1)
+}
+
+test "a hint may name its piece, but not spell the whole answer" {
+  expect stairs_with_second_hint(4, each("È un'esca", "Salire le scal...", "🎣")) succeeds
+  spoiler =
+    each("Salire le scale", "Leggi: S, ali, re, L, ésca, LE!", "Devi risalire le scale, no?")
+  expect stairs_with_second_hint(4, spoiler) fails :hint_spells_answer(1)
 }
