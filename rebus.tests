@@ -47,3 +47,46 @@ test "a guess in Latin-1 is refused, and changes nothing" {
   expect session.guess(concat(["ago t", [0xe8]])) fails :not_utf8
   expect session.unsolved() == [1, 3, 5]
 }
+
+// Out of order on purpose.
+const stairs_hints: List<Hint> = [
+  Hint { piece: 4, strength: 9, text: "esca 9" },
+  Hint { piece: 1, strength: 5, text: "ali 5" },
+  Hint { piece: 4, strength: -1, text: "esca -1" },
+  Hint { piece: 2, strength: 5, text: "re 5, first" },
+  Hint { piece: 2, strength: 5, text: "re 5, second" },
+  Hint { piece: 1, strength: 2, text: "ali 2" },
+]
+
+// Asks for help until the reply isn't a hint.
+fn Session.remaining_hints(edit self) -> List<Text> {
+  var texts = List<Text>()
+  while @help() is :hint(hint) { texts.push(hint.text) }
+  texts
+}
+
+test "hints come gentlest first, then by the shorter piece, then as the author listed them" {
+  var session = Session.new(stairs(stairs_hints))
+  expect session.remaining_hints()
+    == ["esca -1", "ali 2", "re 5, first", "re 5, second", "ali 5", "esca 9"]
+  expect session.help() == :question(:out_of_hints(1))
+}
+
+test "hints skip the pieces that a guess has solved, even inside a longer word" {
+  var session = Session.new(stairs(stairs_hints))
+  _ = session.guess("salire")
+  expect session.remaining_hints() == ["esca -1", "esca 9"]
+  expect session.help() == :question(:out_of_hints(4))
+}
+
+test "a solver who has every piece is asked to regroup, and isn't told the answer" {
+  var session = Session.new(stairs(stairs_hints))
+  _ = session.guess("ali re esca")
+  expect session.help() == :question(:regroup)
+}
+
+test "help after the end repeats the answer" {
+  var session = Session.new(stairs(stairs_hints))
+  _ = session.give_up()
+  expect session.help() == stairs_answer(:gave_up)
+}
