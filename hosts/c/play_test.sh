@@ -1,0 +1,56 @@
+#!/bin/sh
+# Plays games through the caller whose path is the first argument, and compares all that it prints.
+set -eu
+play=$1
+work=$(mktemp -d)
+trap 'rm -r "$work"' EXIT
+
+# Plays the lines in $1, which is a format for printf, and expects the replies on standard input.
+game() {
+  printf "$1" | "$play" puzzles/stairs.txt > "$work/printed"
+  {
+    echo 'S [2] [3] L [5] LE = (6, 2, 5)'
+    echo 'Type a guess, ? for help, or ! to give up.'
+    cat
+  } | diff - "$work/printed"
+}
+
+# Changes the sample by the sed command in $1, and expects it to be refused with the message in $2.
+refused() {
+  LC_ALL=C sed "$1" puzzles/stairs.txt > "$work/puzzle"
+  status=0
+  "$play" "$work/puzzle" < /dev/null > "$work/printed" 2>&1 || status=$?
+  echo "play: $2" | diff - "$work/printed"
+  [ "$status" = 1 ]
+}
+
+game 'piume\n?\nRÈ\r\n?\nS ali re L esca LE\n?\nsalire le scale\nunread\n' <<'END'
+What does [2] show?
+About [3]: Guarda che cosa porta in testa.
+[3] is "re". What does [2] show?
+About [2]: Non conta l'uccello, ma una sua parte.
+[2] is "ali". [3] is "re". [5] is "esca". You have every piece. What phrase do their letters make?
+You have every piece. What phrase do their letters make?
+Solved: Salire le scale
+END
+
+game 'r\350\nali\000re\n?\n?\n?\n?\n!\n' <<'END'
+I can only read UTF-8.
+[2] is "ali". [3] is "re". What does [5] show?
+About [5]: Pensa a che cosa serve quel verme.
+About [5]: Il pescatore la mette sull'amo.
+About [5]: È una "pesca" senza l'iniziale.
+I have no more hints. What does [5] show?
+The answer: Salire le scale
+END
+
+# A solver who just leaves isn't told the answer.
+game '' < /dev/null
+
+refused 's/^printed L$/printed -/' 'piece 4 has no letters'
+refused 's/^pictured/printed/' 'no piece is pictured'
+refused 's/^pictured esca/pictured amo/' 'the readings differ at letter 8'
+refused 's/^pictured re/printed RE/' "hint 3 isn't about a picture"
+refused 's/^hint 3 .*/hint 3 /' 'hint 7 is blank'
+refused 's/^hint 3 .*/hint 3 S ali re L esca LE/' 'hint 7 spells the answer'
+refused "s/^pictured re/pictured r$(printf '\350')/" 'the puzzle has to be in UTF-8'
