@@ -35,3 +35,37 @@ fn is_spelled(rebus: [Char], piece: Span, guess: Reading) -> Bool {
 
   false
 }
+
+// Returns the words of the phrase that a guess has, in order.
+pub fn right_words(puzzle: Puzzle, guess: Reading) -> List<Size> {
+  var right = List<Size>()
+  for index, word in puzzle.second.parts {
+    // Copying the LE from a picture shouldn't tell anyone that the phrase has the word "le".
+    needs_context = is_printed(puzzle, puzzle.second.at(word))
+    for position, typed in guess.parts {
+      if guess.at(typed) != puzzle.second.at(word) { continue }
+      if not needs_context or shares_a_neighbor(puzzle.second, index, guess, position) {
+        right.push(index)
+        break
+      }
+    }
+  }
+
+  right
+}
+
+fn is_printed(puzzle: Puzzle, word: [Char]) -> Bool {
+  for index, piece in puzzle.first.parts {
+    if puzzle.kinds[index] is :printed and puzzle.first.at(piece) == word { return true }
+  }
+
+  false
+}
+
+fn shares_a_neighbor(phrase: Reading, index: Size, guess: Reading, position: Size) -> Bool {
+  [-1, 1].any(side => {
+    phrase.part(index + side) is some(word)
+      and guess.part(position + side) is some(typed)
+      and typed == word
+  })
+}

@@ -32,3 +32,18 @@ test "a picture's word may be several words" {
 test "a word that's pictured twice is right in both places" {
   expect right_in(rebus_of("re MA re", "Remare"), "re") == [0, 2]
 }
+
+fn words_in(puzzle: Puzzle, guess: Str) -> List<Size> {
+  right_words(puzzle, Reading.of_words(guess))
+}
+
+test "a word of the phrase is right only if it's whole" {
+  expect words_in(stairs(), "Scale, salire, scale") == [0, 2]
+  expect words_in(stairs(), each("", "risalire", "sali re", "lescale")) == []
+}
+
+test "a word that's also printed on the picture needs its neighbor" {
+  expect words_in(stairs(), each("le", "S ali re L amo LE", "le vette")) == []
+  expect words_in(stairs(), "salire le vette") == [0, 1]
+  expect words_in(stairs(), "lavare le scale") == [1, 2]
+}

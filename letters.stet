@@ -39,6 +39,9 @@ pub fn Reading.add_part(edit self, letters: [Char]) {
   @parts.push(Span { start, end: @letters.size })
 }
 
+// Returns the letters of the part at this position, if there's one.
+pub fn Reading.part(self, index: Int) -> [Char]? { @at(try @parts.get(index)) }
+
 pub fn Reading.at(self, span: Span) -> [Char] {
   require span.end <= @letters.size
 

@@ -1,9 +1,10 @@
 // Keeps one solver's progress on an Italian rebus, and answers their guesses and requests for help.
 //
-// A reply names pieces by their positions, counted from 0, and the server puts it into words.
+// A reply names pieces and words by their positions, counted from 0, and the server puts it into
+// words.
 
 import ./align
-import ./letters { Reading }
+import ./letters { Reading, Span }
 import ./puzzle { Hint, Puzzle }
 
 // What to ask the solver.
@@ -16,7 +17,13 @@ pub type Question =
   | regroup
 
 // What a guess had right, even if an earlier guess had it too, and what to ask next.
-pub data Confirmation { pieces: List<Size>, next: Question }
+pub data Confirmation {
+  // Pictured pieces, including any that this guess completed together with earlier ones.
+  pieces: List<Size>,
+  // Words of the phrase.
+  words: List<Size>,
+  next: Question,
+}
 
 pub type Ending = found | gave_up
 pub data Answer { phrase: Text, ending: Ending }
@@ -34,21 +41,22 @@ pub type BadGuess = not_utf8
 // One solver's attempt at one rebus.
 pub type Session {
   puzzle: Puzzle,
-  // For each piece. Printed letters are solved from the start.
-  solved: List<Bool>,
+  // For each letter, whether it's printed, or is in a piece or a word that a guess had right.
+  known: List<Bool>,
   // For each of the puzzle's hints.
   given: List<Bool>,
   ending: Ending? = none,
 }
-  claim @solved.size == @puzzle.kinds.size and @given.size == @puzzle.hints.size
+  claim @known.size == @puzzle.first.letters.size and @given.size == @puzzle.hints.size
 
 // Starts a session. It has its own copy of the puzzle, so either may be freed first.
 export fn Session.new(puzzle: Puzzle) -> Session {
-  Session {
-    puzzle,
-    solved: puzzle.kinds.map(kind => kind is :printed),
-    given: List.filled(puzzle.hints.size, false),
+  var known = List.filled(puzzle.first.letters.size, false)
+  for index, piece in puzzle.first.parts {
+    if puzzle.kinds[index] is :printed { learn(edit known, piece) }
   }
+
+  Session { puzzle, known, given: List.filled(puzzle.hints.size, false) }
 }
 
 // Answers a guess, which may be a picture's word, a part of either reading, or the whole phrase.
@@ -58,22 +66,33 @@ export fn Session.guess(edit self, typed: [u8]) -> Reply fails BadGuess {
   if @ending is some(ending) { return @answer(ending) }
   guess = Reading.of_words(typed.utf8() else fail :not_utf8)
 
-  pieces = align.right_pieces(@puzzle, guess)
-  for piece in pieces { @solved[piece] = true }
+  unsolved_before = @unsolved()
+  var pieces = align.right_pieces(@puzzle, guess)
+  words = align.right_words(@puzzle, guess)
+  for piece in pieces { learn(edit @known, @puzzle.first.parts[piece]) }
+  for word in words { learn(edit @known, @puzzle.second.parts[word]) }
   if guess.is_same_as(@puzzle.second) {
     @ending = :found
     return @answer(:found)
   }
 
+  // A piece that lies across several words is solved by the last of them to be found.
+  for piece in unsolved_before {
+    if @is_solved(piece) { pieces.push_unique(piece) }
+  }
+
+  pieces.sort()
+
   next = @next_question()
-  if pieces.is_empty() { :question(next) } else { :confirmation(Confirmation { pieces, next }) }
+  if pieces.is_empty() and words.is_empty() { return :question(next) }
+  :confirmation(Confirmation { pieces, words, next })
 }
 
 // Answers a request for help with the gentlest new hint about an unsolved piece, or with a question
 // if there's none.
 export fn Session.help(edit self) -> Reply {
   if @ending is some(ending) { return @answer(ending) }
-  piece = @solved.find(false) else return :question(:regroup)
+  piece = @unsolved().first() else return :question(:regroup)
   chosen = @smallest_useful_hint() else return :question(:out_of_hints(piece))
   @given[chosen] = true
   :hint(@puzzle.hints[chosen])
@@ -89,29 +108,38 @@ export fn Session.give_up(edit self) -> Reply {
 // Returns the pictured pieces that the solver doesn't have yet, in order.
 export fn Session.unsolved(self) -> List<Size> {
   var pieces = List<Size>()
-  for piece, is_solved in @solved {
-    if not is_solved { pieces.push(piece) }
+  for piece in 0..@puzzle.first.parts.size {
+    if not @is_solved(piece) { pieces.push(piece) }
   }
 
   pieces
 }
 
+fn learn(edit known: [Bool], span: Span) {
+  for at in span.start..span.end { known[at] = true }
+}
+
+fn Session.is_solved(self, piece: Int) -> Bool { @unknown_letters(piece) == 0 }
+
+fn Session.unknown_letters(self, piece: Int) -> Int {
+  span = @puzzle.first.parts[piece]
+  @known[span.start..span.end].count(is_known => not is_known)
+}
+
 fn Session.smallest_useful_hint(self) -> Size? {
   var useful = List<Size>()
   for index, hint in @puzzle.hints {
-    if not @given[index] and not @solved[hint.piece] { useful.push(index) }
+    if not @given[index] and not @is_solved(hint.piece) { useful.push(index) }
   }
 
   useful.min_by(index => @rank(@puzzle.hints[index]))
 }
 
 // Lower comes first. Between hints that are as gentle, it's the one with fewer letters at stake.
-fn Session.rank(self, hint: Hint) -> (Int, Int) {
-  (hint.strength, @puzzle.first.parts[hint.piece].size())
-}
+fn Session.rank(self, hint: Hint) -> (Int, Int) { (hint.strength, @unknown_letters(hint.piece)) }
 
 fn Session.next_question(self) -> Question {
-  if @solved.find(false) is some(piece) { :what_is(piece) } else { :regroup }
+  if @unsolved().first() is some(piece) { :what_is(piece) } else { :regroup }
 }
 
 fn Session.answer(self, ending: Ending) -> Reply {

@@ -1,7 +1,7 @@
-import ./samples { dragon, stairs }
+import ./samples { dragon, rebus_of, stairs }
 
-fn confirms(take pieces: List<Size>, next: Question) -> Reply {
-  :confirmation(Confirmation { pieces, next })
+fn confirms(take pieces: List<Size>, next: Question, take words: List<Size> = []) -> Reply {
+  :confirmation(Confirmation { pieces, words, next })
 }
 
 fn stairs_answer(ending: Ending) -> Reply { :answer(Answer { phrase: "Salire le scale", ending }) }
@@ -65,7 +65,7 @@ fn Session.remaining_hints(edit self) -> List<Text> {
   texts
 }
 
-test "hints come gentlest first, then by the shorter piece, then as the author listed them" {
+test "hints come gentlest first, then by fewer unknown letters, then as the author listed them" {
   var session = Session.new(stairs(stairs_hints))
   expect session.remaining_hints()
     == ["esca -1", "ali 2", "re 5, first", "re 5, second", "ali 5", "esca 9"]
@@ -89,4 +89,19 @@ test "help after the end repeats the answer" {
   var session = Session.new(stairs(stairs_hints))
   _ = session.give_up()
   expect session.help() == stairs_answer(:gave_up)
+}
+
+test "a piece is solved once the words that it lies across are found" {
+  var session = Session.new(rebus_of("CA sera re", "Case rare"))
+  expect session.guess("rare") == confirms([2], :what_is(1), words: [1])
+  expect session.guess("case") == confirms([1], :regroup, words: [0])
+}
+
+test "between equally gentle hints, it's the piece with the least left to find" {
+  var session = Session.new(stairs([
+    Hint { piece: 1, strength: 1, text: "ali" },
+    Hint { piece: 4, strength: 1, text: "esca" },
+  ]))
+  expect session.guess("scale") == confirms([], :what_is(1), words: [2])
+  expect session.remaining_hints() == ["esca", "ali"]
 }

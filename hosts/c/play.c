@@ -151,6 +151,9 @@ static void confirm(const Source *source, const rebus_Confirmation *right) {
     int64_t piece = right->pieces.data[i];
     printf("[%" PRId64 "] is \"%s\". ", piece + 1, source->pieces[piece].text.data);
   }
+  for (size_t i = 0; i < right->words.size; i++) {
+    printf("You have word %" PRId64 " of the phrase. ", right->words.data[i] + 1);
+  }
   ask(right->next);
 }
 

@@ -44,6 +44,10 @@ I have no more hints. What does [5] show?
 The answer: Salire le scale
 END
 
+game 'le scale\n' <<'END'
+[5] is "esca". You have word 2 of the phrase. You have word 3 of the phrase. What does [2] show?
+END
+
 # A solver who just leaves isn't told the answer.
 game '' < /dev/null
 
