@@ -1,15 +1,16 @@
 // Lines a guess up with a rebus, to see what the solver has. It remembers nothing.
 
+import ./attempt
 import ./letters { Reading, Span }
 import ./puzzle { Puzzle }
 
 // Returns the pictured pieces that a guess has right, in order.
 pub fn right_pieces(puzzle: Puzzle, guess: Reading) -> List<Size> {
+  in_place = attempt.pieces_in_place(puzzle, guess)
   var right = List<Size>()
   for index, piece in puzzle.first.parts {
-    if puzzle.kinds[index] is :pictured and is_spelled(puzzle.first.letters, piece, guess) {
-      right.push(index)
-    }
+    if puzzle.kinds[index] is :printed { continue }
+    if in_place.has(index) or is_spelled(puzzle.first.letters, piece, guess) { right.push(index) }
   }
 
   right

@@ -47,3 +47,20 @@ test "a word that's also printed on the picture needs its neighbor" {
   expect words_in(stairs(), "salire le vette") == [0, 1]
   expect words_in(stairs(), "lavare le scale") == [1, 2]
 }
+
+test "an attempt at the whole rebus has the pieces that stand in their places" {
+  expect right_in(stairs(), each("salite le scale", "salitelescale")) == [1, 4]
+  expect right_in(stairs(), "salite le scuole") == [1]
+  expect right_in(dragon(), each("drago volente", "dragovolnte", "drago vonente")) == [1, 5]
+}
+
+test "a longer word in a piece's place isn't that piece" {
+  expect right_in(stairs(), each("S ali re L pesca LE", "ali re pesca")) == [1, 2]
+  expect right_in(stairs(), each("S ali regina L esca LE", "S ali mare L esca LE")) == [1, 4]
+  expect right_in(stairs(), "S alibi re L esca LE") == [2, 4]
+}
+
+test "a piece in its place counts for nothing if most of the guess is wrong" {
+  expect right_in(dragon(), each("dolce mente", "lungo torrente")) == []
+  expect right_in(stairs(), "sapere molto e male") == []
+}

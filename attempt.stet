@@ -1,0 +1,88 @@
+// Aligns an attempt at the whole rebus with its pieces. That shows what's right inside a wrong
+// word, such as the wings in "salite le scale" for "S ali re L esca LE".
+
+import ./letters { Reading, Span }
+import ./puzzle { Puzzle }
+
+// A piece, and where its letters are in the guess.
+data Placement { piece: Size, in_rebus: Span, in_guess: Span }
+
+// How far the guess has run ahead of the rebus at this piece.
+fn Placement.shift(self) -> Int { @in_guess.start - @in_rebus.start }
+
+// Returns the pieces that stand in their places, or none of them if the guess isn't an attempt at
+// the whole rebus.
+pub fn pieces_in_place(puzzle: Puzzle, guess: Reading) -> List<Size> {
+  // This couldn't pass `is_attempt`, and leaving now keeps a huge guess from needing a huge table.
+  if guess.letters.size > 3 * puzzle.first.letters.size { return [] }
+  placed = place(puzzle.first, guess.letters)
+  if not is_attempt(puzzle, guess, placed) { return [] }
+
+  var in_place = List<Size>()
+  for index, placement in placed {
+    shift_before = placed.get(index - 1).map(other => other.shift()) else 0
+    shift_after = placed.get(index + 1).map(other => other.shift())
+      else (guess.letters.size - puzzle.first.letters.size)
+
+    // Letters that are joined to a piece have to be just enough for its missing neighbors.
+    // Otherwise the solver may mean a longer word, such as "pesca" for "esca".
+    starts_cleanly = placement.shift() == shift_before
+      or guess.parts.any(word => word.start == placement.in_guess.start)
+    ends_cleanly = placement.shift() == shift_after
+      or guess.parts.any(word => word.end == placement.in_guess.end)
+    if starts_cleanly and ends_cleanly { in_place.push(placement.piece) }
+  }
+
+  in_place
+}
+
+// An attempt has all the printed letters, and its pieces make up half of it and of the rebus, taken
+// together. In anything else, a short piece would too often turn up by chance.
+fn is_attempt(puzzle: Puzzle, guess: Reading, placed: [Placement]) -> Bool {
+  for piece, kind in puzzle.kinds {
+    if kind is :printed and not placed.any(placement => placement.piece == piece) { return false }
+  }
+
+  shared_letters = placed.sum(placement => placement.in_guess.size())
+  4 * shared_letters >= guess.letters.size + puzzle.first.letters.size
+}
+
+// Finds whole pieces in the guess, in order and without overlap, so that they're worth the most.
+fn place(rebus: Reading, guess: [Char]) -> List<Placement> {
+  // best[piece][at] is the most that the pieces from `piece` on are worth in guess[at..].
+  var best = List.filled(rebus.parts.size + 1, List.filled(guess.size + 1, 0))
+  for piece, span in reverse rebus.parts {
+    for at in reverse 0..guess.size {
+      best[piece][at] = max(best[piece + 1][at], best[piece][at + 1])
+      if worth_at(rebus, span, guess, at) is some(worth) {
+        best[piece][at] = max(best[piece][at], worth + best[piece + 1][at + span.size()])
+      }
+    }
+  }
+
+  var placed = List<Placement>(), piece = 0, at = 0
+  while piece < rebus.parts.size and at < guess.size {
+    span = rebus.parts[piece]
+    end = at + span.size()
+    if worth_at(rebus, span, guess, at) is some(worth)
+        and best[piece][at] == worth + best[piece + 1][end] {
+      placed.push(Placement { piece, in_rebus: span, in_guess: Span { start: at, end } })
+      (piece, at) = (piece + 1, end)
+    } else if best[piece][at] == best[piece][at + 1] {
+      at += 1
+    } else {
+      piece += 1
+    }
+  }
+
+  placed
+}
+
+// Scores a piece at one position in the guess, or returns none if its letters aren't there. It's
+// worth a little more at its true distance from either end, which settles where a repeated letter
+// belongs.
+fn worth_at(rebus: Reading, piece: Span, guess: [Char], at: Size) -> Int? {
+  if not guess[at..].starts_with(rebus.at(piece)) { return none }
+  is_in_step = at == piece.start or guess.size - at == rebus.letters.size - piece.start
+  2 * piece.size() + if is_in_step { 1 } else { 0 }
+}
