@@ -42,6 +42,8 @@ pub fn Reading.add_part(edit self, letters: [Char]) {
 // Returns the letters of the part at this position, if there's one.
 pub fn Reading.part(self, index: Int) -> [Char]? { @at(try @parts.get(index)) }
 
+pub fn Reading.has_part(self, wanted: [Char]) -> Bool { @parts.any(span => @at(span) == wanted) }
+
 pub fn Reading.at(self, span: Span) -> [Char] {
   require span.end <= @letters.size
 

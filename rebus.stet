@@ -5,12 +5,17 @@
 
 import ./align
 import ./letters { Reading, Span }
+import ./near
 import ./puzzle { Hint, Puzzle }
 
 // What to ask the solver.
 pub type Question =
   // What does this picture show?
   | what_is(Size)
+  // You're close to this piece. Could it be a slightly different word?
+  | almost_piece(Size)
+  // You're close to this word of the phrase. Could it be slightly different?
+  | almost_word(Size)
   // I have no more hints to give. What does this picture show?
   | out_of_hints(Size)
   // You have every piece. How else can those letters be divided?
@@ -45,6 +50,8 @@ pub type Session {
   known: List<Bool>,
   // For each of the puzzle's hints.
   given: List<Bool>,
+  // The piece that a guess last came close to.
+  last_near_miss: Size? = none,
   ending: Ending? = none,
 }
   claim @known.size == @puzzle.first.letters.size and @given.size == @puzzle.hints.size
@@ -83,7 +90,8 @@ export fn Session.guess(edit self, typed: [u8]) -> Reply fails BadGuess {
 
   pieces.sort()
 
-  next = @next_question()
+  next = @next_question(guess)
+  if next is :almost_piece(piece) { @last_near_miss = piece }
   if pieces.is_empty() and words.is_empty() { return :question(next) }
   :confirmation(Confirmation { pieces, words, next })
 }
@@ -119,10 +127,9 @@ fn learn(edit known: [Bool], span: Span) {
   for at in span.start..span.end { known[at] = true }
 }
 
-fn Session.is_solved(self, piece: Int) -> Bool { @unknown_letters(piece) == 0 }
+fn Session.is_solved(self, piece: Int) -> Bool { @unknown_letters(@puzzle.first.parts[piece]) == 0 }
 
-fn Session.unknown_letters(self, piece: Int) -> Int {
-  span = @puzzle.first.parts[piece]
+fn Session.unknown_letters(self, span: Span) -> Int {
   @known[span.start..span.end].count(is_known => not is_known)
 }
 
@@ -135,11 +142,26 @@ fn Session.smallest_useful_hint(self) -> Size? {
   useful.min_by(index => @rank(@puzzle.hints[index]))
 }
 
-// Lower comes first. Between hints that are as gentle, it's the one with fewer letters at stake.
-fn Session.rank(self, hint: Hint) -> (Int, Int) { (hint.strength, @unknown_letters(hint.piece)) }
+// Lower comes first. Between hints that are as gentle, it's the one for the piece that the solver
+// nearly had, and then the one with the fewest letters to give away.
+fn Session.rank(self, hint: Hint) -> (Int, Bool, Int) {
+  is_elsewhere = @last_near_miss is not some(piece) or piece != hint.piece
+  (hint.strength, is_elsewhere, @unknown_letters(@puzzle.first.parts[hint.piece]))
+}
 
-fn Session.next_question(self) -> Question {
-  if @unsolved().first() is some(piece) { :what_is(piece) } else { :regroup }
+fn Session.next_question(self, guess: Reading) -> Question {
+  first_unsolved = @unsolved().first() else return :regroup
+  if @near_miss(guess, @puzzle.first) is some(piece) { return :almost_piece(piece) }
+  if @near_miss(guess, @puzzle.second) is some(word) { return :almost_word(word) }
+  :what_is(first_unsolved)
+}
+
+// Returns the first part of one of the readings that's still hidden, and that the guess is close
+// to.
+fn Session.near_miss(self, guess: Reading, reading: Reading) -> Size? {
+  reading.parts.find_where(span => {
+    @unknown_letters(span) > 0 and near.comes_close(@puzzle, guess, reading.at(span))
+  })
 }
 
 fn Session.answer(self, ending: Ending) -> Reply {

@@ -105,3 +105,29 @@ test "between equally gentle hints, it's the piece with the least left to find" 
   expect session.guess("scale") == confirms([], :what_is(1), words: [2])
   expect session.remaining_hints() == ["esca", "ali"]
 }
+
+test "a near miss gets a question, and solves nothing" {
+  var session = Session.new(stairs())
+  expect session.guess("pesca") == :question(:almost_piece(4))
+  expect session.guess("scala") == :question(:almost_word(2))
+  expect session.unsolved() == [1, 2, 4]
+  expect session.guess("salite le scale") == confirms([1, 4], :almost_word(0), words: [1, 2])
+}
+
+test "nobody is close to what they already have" {
+  var session = Session.new(stairs())
+  _ = session.guess("salire")
+  expect session.guess(each("ala", "salite")) == :question(:what_is(4))
+}
+
+test "one piece's word isn't a near miss for another" {
+  var session = Session.new(rebus_of("S ala DI G ali", "Sala di Gali"))
+  expect session.guess("ala") == confirms([1], :what_is(4))
+}
+
+test "help follows a near miss, but only among the gentlest hints" {
+  var session = Session.new(stairs(stairs_hints))
+  _ = session.guess("ala")
+  expect session.remaining_hints()
+    == ["esca -1", "ali 2", "ali 5", "re 5, first", "re 5, second", "esca 9"]
+}

@@ -137,6 +137,12 @@ static void ask(rebus_Question question) {
   case rebus_Question_what_is:
     printf("What does [%" PRId64 "] show?\n", question.what_is + 1);
     break;
+  case rebus_Question_almost_piece:
+    printf("You're close to [%" PRId64 "]. Could it be a slightly different word?\n", question.almost_piece + 1);
+    break;
+  case rebus_Question_almost_word:
+    printf("You're close to word %" PRId64 ". Could it be slightly different?\n", question.almost_word + 1);
+    break;
   case rebus_Question_out_of_hints:
     printf("I have no more hints. What does [%" PRId64 "] show?\n", question.out_of_hints + 1);
     break;

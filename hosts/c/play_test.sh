@@ -44,7 +44,10 @@ I have no more hints. What does [5] show?
 The answer: Salire le scale
 END
 
-game 'le scale\n' <<'END'
+game 'pesca\n?\nsalite\nle scale\n' <<'END'
+You're close to [5]. Could it be a slightly different word?
+About [5]: Pensa a che cosa serve quel verme.
+You're close to word 1. Could it be slightly different?
 [5] is "esca". You have word 2 of the phrase. You have word 3 of the phrase. What does [2] show?
 END
 
