@@ -55,10 +55,21 @@ pub fn Reading.is_same_as(self, other: Reading) -> Bool {
   @letters == other.letters and @parts == other.parts
 }
 
+pub spec fn Reading.has_at(self, start: Int, wanted: [Char]) -> Bool {
+  0 <= start <= @letters.size - wanted.size and @letters[start..start + wanted.size] == wanted
+}
+
 // Whether these letters come one after another anywhere in the reading, whatever divides them.
 pub fn Reading.contains(self, wanted: [Char]) -> Bool {
-  for start in 0..=@letters.size {
-    if @letters[start..].starts_with(wanted) { return true }
+  claim result == any start in 0..@letters.size + 1 { @has_at(start, wanted) }
+
+  for start in 0..@letters.size + 1 {
+    invariant every earlier in 0..start { not @has_at(earlier, wanted) }
+
+    if @letters[start..].starts_with(wanted) {
+      prove @has_at(start, wanted)
+      return true
+    }
   }
 
   false

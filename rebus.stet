@@ -55,6 +55,35 @@ pub type Session {
   ending: Ending? = none,
 }
   claim @known.size == @puzzle.first.letters.size and @given.size == @puzzle.hints.size
+  // **Gentle first.** No hint that could still help is gentler than one that was given.
+  claim every past in 0..@given.size {
+    every future in 0..@given.size {
+      if @given[past] and @could_help(future) {
+        @puzzle.hints[past].strength <= @puzzle.hints[future].strength
+      }
+    }
+  }
+  // **Fair credit.** Nothing is forgotten, and an ending is final.
+  claim every method {
+    identical(@puzzle, old @puzzle)
+      and keeps(old @known, @known)
+      and keeps(old @given, @given)
+      and (old @ending is none or @ending == old @ending)
+  }
+  // **No spoiler.** Only a guess or giving up ends a session.
+  claim every method except [guess, give_up] { @ending == old @ending }
+
+spec fn keeps(before: [Bool], after: [Bool]) -> Bool {
+  before.size == after.size and every at in 0..before.size { after[at] or not before[at] }
+}
+
+spec fn Session.knows(self, span: Span) -> Bool {
+  every at in span.start..span.end { @known[at] }
+}
+
+spec fn Session.could_help(self, hint: Int) -> Bool {
+  not @given[hint] and not @knows(@puzzle.first.parts[@puzzle.hints[hint].piece])
+}
 
 // Starts a session. It has its own copy of the puzzle, so either may be freed first.
 export fn Session.new(puzzle: Puzzle) -> Session {
@@ -70,6 +99,19 @@ export fn Session.new(puzzle: Puzzle) -> Session {
 // It takes bytes, since a Str that wasn't UTF-8 would stop the call and cost the server its
 // session.
 export fn Session.guess(edit self, typed: [u8]) -> Reply fails BadGuess {
+  // **No spoiler.** The reply is the answer exactly when the session is over, and a guess ends it
+  // exactly when it has the phrase's letters, divided into the phrase's words.
+  claim if succeeds {
+    (result is :answer(_)) == (@ending is not none) and result is not :hint(_)
+  }
+
+  claim if old @ending is none and typed.utf8() is some(text) {
+    @ending == if Reading.of_words(text).is_same_as(@puzzle.second) { some(:found) } else { none }
+  }
+
+  claim fails == (old @ending is none and typed.utf8() is none)
+  claim if fails { identical(self, old self) }
+
   if @ending is some(ending) { return @answer(ending) }
   guess = Reading.of_words(typed.utf8() else fail :not_utf8)
 
@@ -99,6 +141,27 @@ export fn Session.guess(edit self, typed: [u8]) -> Reply fails BadGuess {
 // Answers a request for help with the gentlest new hint about an unsolved piece, or with a question
 // if there's none.
 export fn Session.help(edit self) -> Reply {
+  // **No wasted hint.** It's one of the author's, it's new, and its piece is unsolved.
+  claim if result is :hint(hint) {
+    any index in 0..@given.size {
+      hint == @puzzle.hints[index] and (old self).could_help(index) and @given[index]
+    }
+  }
+
+  // **Gentle first.** No other hint is used up, none that could help is gentler, and help is only
+  // refused when there's none.
+  claim @given.count(is_given => is_given)
+    == (old @given).count(is_given => is_given) + if result is :hint(_) { 1 } else { 0 }
+  claim every index in 0..@given.size {
+    if @ending is none and (old self).could_help(index) {
+      result is :hint(hint) and hint.strength <= @puzzle.hints[index].strength
+    }
+  }
+
+  // **No spoiler.**
+  claim (result is :answer(_)) == (@ending is not none)
+  claim @known == old @known
+
   if @ending is some(ending) { return @answer(ending) }
   piece = @unsolved().first() else return :question(:regroup)
   chosen = @smallest_useful_hint() else return :question(:out_of_hints(piece))
@@ -108,6 +171,9 @@ export fn Session.help(edit self) -> Reply {
 
 // Ends the session, and reveals the answer.
 export fn Session.give_up(edit self) -> Reply {
+  claim result is :answer(answer) and answer.phrase == @puzzle.phrase and @ending == answer.ending
+  claim if old @ending is none { @ending == :gave_up }
+
   ending = @ending else :gave_up
   @ending = ending
   @answer(ending)
@@ -115,6 +181,9 @@ export fn Session.give_up(edit self) -> Reply {
 
 // Returns the pictured pieces that the solver doesn't have yet, in order.
 export fn Session.unsolved(self) -> List<Size> {
+  claim every piece in result { piece < @puzzle.first.parts.size }
+  claim every piece, span in @puzzle.first.parts { result.has(piece) == not @knows(span) }
+
   var pieces = List<Size>()
   for piece in 0..@puzzle.first.parts.size {
     if not @is_solved(piece) { pieces.push(piece) }
@@ -127,15 +196,32 @@ fn learn(edit known: [Bool], span: Span) {
   for at in span.start..span.end { known[at] = true }
 }
 
-fn Session.is_solved(self, piece: Int) -> Bool { @unknown_letters(@puzzle.first.parts[piece]) == 0 }
+fn Session.is_solved(self, piece: Int) -> Bool {
+  require 0 <= piece < @puzzle.first.parts.size
+  claim result == @knows(@puzzle.first.parts[piece])
+
+  @unknown_letters(@puzzle.first.parts[piece]) == 0
+}
 
 fn Session.unknown_letters(self, span: Span) -> Int {
   @known[span.start..span.end].count(is_known => not is_known)
 }
 
 fn Session.smallest_useful_hint(self) -> Size? {
+  claim if result is some(chosen) { chosen < @given.size and @could_help(chosen) }
+  claim every index in 0..@given.size {
+    if @could_help(index) {
+      result is some(chosen) and @puzzle.hints[chosen].strength <= @puzzle.hints[index].strength
+    }
+  }
+
   var useful = List<Size>()
   for index, hint in @puzzle.hints {
+    invariant every listed in useful { listed < index and @could_help(listed) }
+    invariant every seen in 0..index {
+      if @could_help(seen) { useful.has(seen) }
+    }
+
     if not @given[index] and not @is_solved(hint.piece) { useful.push(index) }
   }
 
