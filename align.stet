@@ -6,6 +6,13 @@ import ./puzzle { Puzzle }
 
 // Returns the pictured pieces that a guess has right, in order.
 pub fn right_pieces(puzzle: Puzzle, guess: Reading) -> List<Size> {
+  claim every piece in result { piece < puzzle.first.parts.size }
+  claim every piece, span in puzzle.first.parts {
+    if puzzle.kinds[piece] is :pictured and guess.has_part(puzzle.first.at(span)) {
+      result.has(piece)
+    }
+  }
+
   in_place = attempt.pieces_in_place(puzzle, guess)
   var right = List<Size>()
   for index, piece in puzzle.first.parts {
@@ -20,6 +27,7 @@ pub fn right_pieces(puzzle: Puzzle, guess: Reading) -> List<Size> {
 // in "S ali re", both "ali" and "salire" have the wings, but "alibi" doesn't.
 fn is_spelled(rebus: [Char], piece: Span, guess: Reading) -> Bool {
   require piece.end <= rebus.size
+  claim if guess.has_part(rebus[piece.start..piece.end]) { result }
 
   for index, word in guess.parts {
     for start in word.start..word.end {

@@ -43,7 +43,7 @@ fn is_attempt(puzzle: Puzzle, guess: Reading, placed: [Placement]) -> Bool {
     if kind is :printed and not placed.any(placement => placement.piece == piece) { return false }
   }
 
-  shared_letters = placed.sum(placement => placement.in_guess.size())
+  shared_letters = placed.sum(placement => i128(placement.in_guess.size()))
   4 * shared_letters >= guess.letters.size + puzzle.first.letters.size
 }
 
@@ -52,7 +52,11 @@ fn place(rebus: Reading, guess: [Char]) -> List<Placement> {
   // best[piece][at] is the most that the pieces from `piece` on are worth in guess[at..].
   var best = List.filled(rebus.parts.size + 1, List.filled(guess.size + 1, 0))
   for piece, span in reverse rebus.parts {
+    invariant is_bounded(best, guess.size)
+
     for at in reverse 0..guess.size {
+      invariant is_bounded(best, guess.size)
+
       best[piece][at] = max(best[piece + 1][at], best[piece][at + 1])
       if worth_at(rebus, span, guess, at) is some(worth) {
         best[piece][at] = max(best[piece][at], worth + best[piece + 1][at + span.size()])
@@ -78,10 +82,19 @@ fn place(rebus: Reading, guess: [Char]) -> List<Placement> {
   placed
 }
 
+// No letter is worth more than 3, so the scores can't overflow.
+spec fn is_bounded(best: [List<Int>], letters: Int) -> Bool {
+  every row in best {
+    every at in 0..row.size { 0 <= row[at] <= 3 * (letters - at) }
+  }
+}
+
 // Scores a piece at one position in the guess, or returns none if its letters aren't there. It's
 // worth a little more at its true distance from either end, which settles where a repeated letter
 // belongs.
 fn worth_at(rebus: Reading, piece: Span, guess: [Char], at: Size) -> Int? {
+  require piece.end <= rebus.letters.size, at <= guess.size
+
   if not guess[at..].starts_with(rebus.at(piece)) { return none }
   is_in_step = at == piece.start or guess.size - at == rebus.letters.size - piece.start
   2 * piece.size() + if is_in_step { 1 } else { 0 }

@@ -27,9 +27,13 @@ fn distance(from: [Char], to: [Char]) -> Int {
   // row[j] is the distance from the letters that are done to to[..j].
   var row = List.filled_by(to.size + 1, j => j)
   for i, letter in from {
+    invariant every k in 0..row.size { row[k] <= i + k }
+
     var diagonal = row[0]
     row[0] = i + 1
     for j, other in to {
+      invariant diagonal <= i + j + 1 and every k in 0..row.size { row[k] <= i + k + 1 }
+
       changed = diagonal + if letter == other { 0 } else { 1 }
       diagonal = row[j + 1]
       row[j + 1] = min(changed, min(row[j], row[j + 1]) + 1)

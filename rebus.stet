@@ -3,6 +3,8 @@
 // A reply names pieces and words by their positions, counted from 0, and the server puts it into
 // words.
 
+must only panic explicitly
+
 import ./align
 import ./letters { Reading, Span }
 import ./near
@@ -70,6 +72,8 @@ pub type Session {
       and keeps(old @given, @given)
       and (old @ending is none or @ending == old @ending)
   }
+  claim every method except [guess] { @known == old @known }
+  claim every method except [help] { @given == old @given }
   // **No spoiler.** Only a guess or giving up ends a session.
   claim every method except [guess, give_up] { @ending == old @ending }
 
@@ -87,6 +91,8 @@ spec fn Session.could_help(self, hint: Int) -> Bool {
 
 // Starts a session. It has its own copy of the puzzle, so either may be freed first.
 export fn Session.new(puzzle: Puzzle) -> Session {
+  claim identical(result.puzzle, puzzle) and result.ending is none and not result.given.has(true)
+
   var known = List.filled(puzzle.first.letters.size, false)
   for index, piece in puzzle.first.parts {
     if puzzle.kinds[index] is :printed { learn(edit known, piece) }
@@ -109,6 +115,16 @@ export fn Session.guess(edit self, typed: [u8]) -> Reply fails BadGuess {
     @ending == if Reading.of_words(text).is_same_as(@puzzle.second) { some(:found) } else { none }
   }
 
+  // **Fair credit.** A piece is solved by its word, wherever that stands in the guess.
+  claim if old @ending is none and typed.utf8() is some(text) {
+    every piece, span in @puzzle.first.parts {
+      if @puzzle.kinds[piece] is :pictured
+          and Reading.of_words(text).has_part(@puzzle.first.at(span)) {
+        @knows(span)
+      }
+    }
+  }
+
   claim fails == (old @ending is none and typed.utf8() is none)
   claim if fails { identical(self, old self) }
 
@@ -118,8 +134,8 @@ export fn Session.guess(edit self, typed: [u8]) -> Reply fails BadGuess {
   unsolved_before = @unsolved()
   var pieces = align.right_pieces(@puzzle, guess)
   words = align.right_words(@puzzle, guess)
-  for piece in pieces { learn(edit @known, @puzzle.first.parts[piece]) }
-  for word in words { learn(edit @known, @puzzle.second.parts[word]) }
+  learn_parts(edit @known, @puzzle.first, pieces)
+  learn_parts(edit @known, @puzzle.second, words)
   if guess.is_same_as(@puzzle.second) {
     @ending = :found
     return @answer(:found)
@@ -160,7 +176,6 @@ export fn Session.help(edit self) -> Reply {
 
   // **No spoiler.**
   claim (result is :answer(_)) == (@ending is not none)
-  claim @known == old @known
 
   if @ending is some(ending) { return @answer(ending) }
   piece = @unsolved().first() else return :question(:regroup)
@@ -192,7 +207,23 @@ export fn Session.unsolved(self) -> List<Size> {
   pieces
 }
 
+fn learn_parts(edit known: [Bool], reading: Reading, parts: [Size]) {
+  proved require known.size == reading.letters.size,
+    every part in parts { part < reading.parts.size }
+  claim keeps(old known, known)
+  claim every part in parts {
+    every at in reading.parts[part].start..reading.parts[part].end { known[at] }
+  }
+
+  for part in parts { learn(edit known, reading.parts[part]) }
+}
+
 fn learn(edit known: [Bool], span: Span) {
+  require span.end <= known.size
+  claim every at in 0..known.size {
+    known[at] == ((old known)[at] or span.start <= at < span.end)
+  }
+
   for at in span.start..span.end { known[at] = true }
 }
 
@@ -204,6 +235,8 @@ fn Session.is_solved(self, piece: Int) -> Bool {
 }
 
 fn Session.unknown_letters(self, span: Span) -> Int {
+  require span.end <= @known.size
+
   @known[span.start..span.end].count(is_known => not is_known)
 }
 
@@ -231,6 +264,8 @@ fn Session.smallest_useful_hint(self) -> Size? {
 // Lower comes first. Between hints that are as gentle, it's the one for the piece that the solver
 // nearly had, and then the one with the fewest letters to give away.
 fn Session.rank(self, hint: Hint) -> (Int, Bool, Int) {
+  require 0 <= hint.piece < @puzzle.first.parts.size
+
   is_elsewhere = @last_near_miss is not some(piece) or piece != hint.piece
   (hint.strength, is_elsewhere, @unknown_letters(@puzzle.first.parts[hint.piece]))
 }
@@ -245,6 +280,8 @@ fn Session.next_question(self, guess: Reading) -> Question {
 // Returns the first part of one of the readings that's still hidden, and that the guess is close
 // to.
 fn Session.near_miss(self, guess: Reading, reading: Reading) -> Size? {
+  require reading.letters.size == @known.size
+
   reading.parts.find_where(span => {
     @unknown_letters(span) > 0 and near.comes_close(@puzzle, guess, reading.at(span))
   })
