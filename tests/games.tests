@@ -1,0 +1,184 @@
+// Plays random games on random rebuses, and judges each reply only by what the solver has typed and
+// been told. It shares no code with the library.
+
+import ../puzzle { Hint, Piece, PieceKind, Puzzle }
+import ../rebus { Question, Session }
+
+// With so few syllables, pieces repeat and guesses often hit them.
+table Syllable | plain: Str | fancy: Str {
+  re           | "re"       | "RÈ"
+  a            | "a"        | "à"
+  li           | "li"       | "Lì"
+}
+
+type Strength = Int where 0 <= it <= 3
+type Position = Int where 0 <= it <= 5
+
+// A syllable of the rebus, and whether a piece or a word ends after it.
+data Cell { syllable: Syllable, ends_piece: Bool, is_printed: Bool, ends_word: Bool }
+
+type Step = say(List<List<Syllable>>) | name_piece(Position) | help | solve | give_up
+
+data Rebus { pieces: List<Piece>, words: List<Text> }
+
+// The last piece is always pictured, so the rebus is sound.
+fn rebus_from(cells: [Cell]) -> Rebus {
+  var pieces = List<Piece>(), words = List<Text>(), piece = "", word = ""
+  for cell in cells {
+    piece.add(cell.syllable.plain)
+    word.add(cell.syllable.plain)
+    if cell.ends_word { words.push(replace(edit word, "")) }
+    if cell.ends_piece {
+      kind = if cell.is_printed { PieceKind.printed } else { PieceKind.pictured }
+      pieces.push(Piece { kind, text: replace(edit piece, "") })
+    }
+  }
+
+  pieces.push(Piece { kind: :pictured, text: piece + "re" })
+  words.push(word + "re")
+  Rebus { pieces, words }
+}
+
+// What someone watching the game has seen.
+type Referee {
+  rebus: Rebus,
+  hints: List<Hint>,
+  confirmed: Set<Int> = Set(),
+  given: List<Hint> = [],
+  // Each guess's letters, without its spaces.
+  typed: List<Text> = [],
+}
+
+fn Referee.is_open(self, piece: Int) -> Bool {
+  @rebus.pieces[piece].kind is :pictured and not @confirmed.has(piece)
+}
+
+fn Referee.open_pieces(self) -> List<Int> {
+  List.filled_by(@rebus.pieces.size, piece => piece).filter(piece => @is_open(piece))
+}
+
+// Whether each letter of a piece is in a piece or a word that some guess contained.
+fn Referee.has_seen(self, piece: Int) -> Bool {
+  if @typed.any(guess => guess.contains(@rebus.pieces[piece].text)) { return true }
+  start = @rebus.pieces[..piece].sum(earlier => earlier.text.size)
+  end = start + @rebus.pieces[piece].text.size
+  var at = 0
+  for word in @rebus.words {
+    overlaps = at < end and start < at + word.size
+    if overlaps and not @typed.any(guess => guess.contains(word)) { return false }
+    at += word.size
+  }
+
+  true
+}
+
+fn Referee.judge_question(self, question: Question) {
+  match question {
+    :what_is(piece) | :almost_piece(piece) | :out_of_hints(piece) => { expect @is_open(piece) }
+    :almost_word(word) => {
+      expect word < @rebus.words.size and not @open_pieces().is_empty()
+    }
+    :regroup => { expect @open_pieces().is_empty() }
+  }
+}
+
+fn Referee.ask_for_help(edit self, edit session: Session) {
+  useful = @hints.filter(hint => @is_open(hint.piece) and not @given.has(hint))
+  match session.help() {
+    :hint(hint) => {
+      expect useful.has(hint) and useful.all(other => hint.strength <= other.strength)
+      expect @given.all(earlier => earlier.strength <= hint.strength)
+      @given.push(hint)
+    }
+    :question(question) => {
+      expect useful.is_empty()
+      @judge_question(question)
+    }
+    :confirmation(_) | :answer(_) => panic("help should give a hint or a question")
+  }
+}
+
+// Types `text`, whose plain words are `words`, and returns whether that ended the game.
+fn Referee.guess(edit self, edit session: Session, text: Str, words: [Text]) -> Bool {
+  @typed.push(words.join(""))
+  reply = session.guess(text)
+  expect (reply is :answer(_)) == (words == @rebus.words)
+  match reply {
+    :answer(answer) => {
+      expect answer.phrase == @rebus.words.join(" ") and answer.ending is :found
+      return true
+    }
+    :confirmation(right) => {
+      expect right.pieces.all(piece => @has_seen(piece))
+      expect right.words.all(word => words.has(@rebus.words[word]))
+      for piece in right.pieces { @confirmed.add(piece) }
+      @judge_question(right.next)
+    }
+    :question(question) => @judge_question(question)
+    :hint(_) => panic("nobody asked for a hint")
+  }
+
+  expect @open_pieces().all(piece => not words.has(@rebus.pieces[piece].text))
+  false
+}
+
+test "every reply of a random game keeps the rules" (
+  cells: List<Cell>,
+  wishes: List<(Position, Strength)>,
+  steps: List<Step>,
+) {
+  rebus = rebus_from(cells.first_items(9))
+  var referee = Referee { rebus, hints: [] }
+  pictures = referee.open_pieces()
+  for number, (position, strength) in wishes {
+    piece = pictures[position % pictures.size]
+    referee.hints.push(Hint { piece, strength, text: "#{number}" })
+  }
+
+  phrase = rebus.words.join(" ")
+  var session = Session.new(Puzzle.new(rebus.pieces, phrase, referee.hints))
+  for step in steps {
+    match step {
+      :say(said) => {
+        spoken = said.first_items(4).filter(word => not word.is_empty())
+        text =
+          spoken.map(word => word.first_items(3).map(part => Text(part.fancy)).join("")).join(", ")
+        words = spoken.map(word => word.first_items(3).map(part => Text(part.plain)).join(""))
+        if referee.guess(edit session, text, words) { return }
+      }
+      :name_piece(position) => {
+        word = rebus.pieces[position % rebus.pieces.size].text
+        if referee.guess(edit session, word, [word]) { return }
+      }
+      :help => referee.ask_for_help(edit session)
+      // Each ending is tried on a copy, so that the game goes on.
+      :solve => {
+        var winner = copy session, watcher = copy referee
+        expect watcher.guess(edit winner, phrase.upper_ascii(), rebus.words)
+      }
+      :give_up => {
+        var quitter = copy session
+        expect quitter.give_up() is :answer(answer)
+          and answer.phrase == phrase
+          and answer.ending is :gave_up
+      }
+    }
+
+    expect session.unsolved().map(piece => Int(piece)) == referee.open_pieces()
+  }
+}
+
+test "no bytes that a solver sends can stop a session" (
+  guesses: List<List<u8>>,
+  texts: List<Text>,
+) {
+  rebus = rebus_from([Cell { syllable: :a, ends_piece: true, is_printed: true, ends_word: false }])
+  var session = Session.new(Puzzle.new(rebus.pieces, "are", []))
+  for text in texts { expect session.guess(text) succeeds }
+  for guess in guesses {
+    _ = session.guess(guess) catch :not_utf8 {
+      expect guess.utf8() is none
+      continue
+    }
+  }
+}
