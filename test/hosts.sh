@@ -10,3 +10,6 @@ compile() {
 
 compile play
 sh hosts/c/play_test.sh dist/play_checked
+
+compile server_test
+dist/server_test_checked

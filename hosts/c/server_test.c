@@ -1,0 +1,107 @@
+// Uses the library as a busy server would: many solvers at once, and input of a hostile size.
+#include <pthread.h>
+#include <stdio.h>
+#include <stdlib.h>
+#include <string.h>
+#include "rebus.h"
+
+#define TEXT(literal) {.data = literal, .size = sizeof literal - 1}
+#define EXPECT(condition) ((condition) ? (void)0 : fail(__LINE__, #condition))
+
+static void fail(int line, const char *condition) {
+  fprintf(stderr, "server_test.c:%d: expected %s\n", line, condition);
+  exit(1);
+}
+
+static const rebus_Piece pieces[] = {
+    {.kind = rebus_PieceKind_printed, .text = TEXT("DR")}, {.kind = rebus_PieceKind_pictured, .text = TEXT("ago")},
+    {.kind = rebus_PieceKind_printed, .text = TEXT("V")},  {.kind = rebus_PieceKind_pictured, .text = TEXT("ola")},
+    {.kind = rebus_PieceKind_printed, .text = TEXT("N")},  {.kind = rebus_PieceKind_pictured, .text = TEXT("tè")},
+};
+static const rebus_Hint hints[] = {
+    {.piece = 1, .strength = 1, .text = TEXT("Serve per cucire.")},
+    {.piece = 3, .strength = 2, .text = TEXT("Si fa allo stadio.")},
+    {.piece = 5, .strength = 3, .text = TEXT("Si beve alle cinque.")},
+};
+
+static rebus_Puzzle dragon(void) {
+  rebus_PuzzleOrBadPuzzle made =
+      rebus_Puzzle_new((rebus_PieceSlice){pieces, 6}, (rebus_Str)TEXT("Drago volante"), (rebus_HintSlice){hints, 3});
+  EXPECT(made.kind == rebus_PuzzleOrBadPuzzle_ok);
+  return made.ok;
+}
+
+static void expect_guess(rebus_Session *session, const char *text, int reply_kind) {
+  rebus_ReplyOrBadGuess judged = rebus_Session_guess(session, (rebus_Bytes){(const uint8_t *)text, strlen(text)});
+  EXPECT(judged.kind == rebus_ReplyOrBadGuess_ok && judged.ok.kind == reply_kind);
+  rebus_drop_Reply(&judged.ok);
+}
+
+// Solves a different piece in each game, and expects the hints for just the other two.
+static void *play_games(void *puzzle) {
+  for (int game = 0; game < 300; game++) {
+    int solved = 1 + 2 * (game % 3);
+    rebus_Session session;
+    rebus_Session_new(puzzle, &session);
+    expect_guess(&session, pieces[solved].text.data, rebus_Reply_confirmation);
+    for (int piece = 1; piece < 6; piece += 2) {
+      if (piece == solved) continue;
+      rebus_Reply reply = rebus_Session_help(&session);
+      EXPECT(reply.kind == rebus_Reply_hint && reply.hint.piece == piece);
+      rebus_drop_Reply(&reply);
+    }
+    expect_guess(&session, "drago volante", rebus_Reply_answer);
+    rebus_drop_Session(&session);
+  }
+  return NULL;
+}
+
+static void solvers_share_a_puzzle(void) {
+  rebus_Puzzle puzzle = dragon();
+  pthread_t threads[8];
+  for (int i = 0; i < 8; i++) EXPECT(pthread_create(&threads[i], NULL, play_games, &puzzle) == 0);
+  for (int i = 0; i < 8; i++) EXPECT(pthread_join(threads[i], NULL) == 0);
+  rebus_drop_Puzzle(&puzzle);
+}
+
+static void a_session_and_its_reply_outlive_their_sources(void) {
+  rebus_Puzzle puzzle = dragon();
+  rebus_Session session;
+  rebus_Session_new(&puzzle, &session);
+  rebus_drop_Puzzle(&puzzle);
+  rebus_Reply reply = rebus_Session_give_up(&session);
+  rebus_drop_Session(&session);
+  EXPECT(reply.kind == rebus_Reply_answer && reply.answer.phrase.size == 13);
+  EXPECT(memcmp(reply.answer.phrase.data, "Drago volante", 13) == 0);
+  rebus_drop_Reply(&reply);
+}
+
+// Sends about 4 MB of `filler`, followed by one right word.
+static void a_huge_guess_is_read_to_its_end(const char *filler) {
+  size_t size = strlen(filler), copies = (4 << 20) / size;
+  char *text = malloc(size * copies + sizeof " ola");
+  EXPECT(text);
+  for (size_t i = 0; i < copies; i++) memcpy(text + i * size, filler, size);
+  strcpy(text + size * copies, " ola");
+
+  rebus_Puzzle puzzle = dragon();
+  rebus_Session session;
+  rebus_Session_new(&puzzle, &session);
+  expect_guess(&session, text, rebus_Reply_confirmation);
+  rebus_IntList unsolved = rebus_Session_unsolved(&session);
+  EXPECT(unsolved.size == 2 && unsolved.data[0] == 1 && unsolved.data[1] == 5);
+
+  rebus_drop_IntList(&unsolved);
+  rebus_drop_Session(&session);
+  rebus_drop_Puzzle(&puzzle);
+  free(text);
+}
+
+int main(void) {
+  solvers_share_a_puzzle();
+  a_session_and_its_reply_outlive_their_sources();
+  a_huge_guess_is_read_to_its_end("a ");
+  a_huge_guess_is_read_to_its_end("ago");
+  a_huge_guess_is_read_to_its_end("pagoda ");
+  a_huge_guess_is_read_to_its_end("\u0301\u0323");  // Accents that have to be put in order.
+}
