@@ -11,3 +11,22 @@
 3. **Gentle first.** I never get a hint while a gentler one could help me, and I'm never refused one while any could.
 4. **No spoiler.** I see the full answer only when I've found it or given up.
 5. **Fair credit.** A piece counts as solved when I've written its word, and never before I've written its letters. It then stays solved.
+
+## Reading text
+- Case is ignored too. Digits count as letters.
+- Anything else divides words, including an apostrophe or a hyphen, so "l'amo" is two words. Invisible characters, such as a soft hyphen, are skipped.
+- A rebus is refused if it has no pictured piece, a piece with no letters, a blank hint, a hint that isn't about a pictured piece, or a hint that spells the whole answer.
+
+## Judging a guess
+The examples are for "S ali re L esca LE", which is "Salire le scale".
+- A piece is right if whole words of the guess spell a stretch of the rebus that includes it. "ali" and "salire" have *ali*, and "alibi" doesn't. A word that's pictured twice is solved in both places.
+- It's also right if it stands in its place in an attempt at the whole rebus, as *ali* does in "salite le scale". An attempt has all the printed letters in order, and about half of its letters are in right pieces. A longer word in a piece's place, such as "pesca", isn't right.
+- A word of the phrase is confirmed if the guess has it whole. One that's also printed on the picture, such as "le", needs a right word beside it.
+- A piece is also solved once confirmed words cover all its letters, even from separate guesses.
+- A confirmation repeats what a guess has right even if it was known. A guess never gets a hint.
+- A word is a near miss if about one letter in three is wrong, unless it's right for something else. It gets a question, and solves nothing. Otherwise the question is about the first unsolved piece.
+- The answer has to be the phrase alone, in one guess. After the end, every guess and request gets the answer again.
+
+## Choosing a hint
+- Between hints of equal strength, the piece of the latest near miss comes first, then the piece with the fewest unknown letters, and then the author's order.
+- A hint may name its own piece, but only a guess solves one. The library makes up no hints of its own.
