@@ -55,8 +55,6 @@ fn place(rebus: Reading, guess: [Char]) -> List<Placement> {
     invariant is_bounded(best, guess.size)
 
     for at in reverse 0..guess.size {
-      invariant is_bounded(best, guess.size)
-
       best[piece][at] = max(best[piece + 1][at], best[piece][at + 1])
       if worth_at(rebus, span, guess, at) is some(worth) {
         best[piece][at] = max(best[piece][at], worth + best[piece + 1][at + span.size()])

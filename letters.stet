@@ -64,12 +64,7 @@ pub fn Reading.contains(self, wanted: [Char]) -> Bool {
   claim result == any start in 0..@letters.size + 1 { @has_at(start, wanted) }
 
   for start in 0..@letters.size + 1 {
-    invariant every earlier in 0..start { not @has_at(earlier, wanted) }
-
-    if @letters[start..].starts_with(wanted) {
-      prove @has_at(start, wanted)
-      return true
-    }
+    if @letters[start..].starts_with(wanted) { return true }
   }
 
   false

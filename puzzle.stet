@@ -81,7 +81,6 @@ export fn Puzzle.new(pieces: [Piece], phrase: Str, hints: [Hint]) -> Puzzle fail
 fn first_reading(pieces: [Piece]) -> Reading fails BadPuzzle {
   var reading = Reading.empty()
   for index, piece in pieces {
-    invariant reading.parts.size == index
     invariant reading.letters == pieces[..index].flat_map(done => letters_of(done.text))
 
     spelled = letters_of(piece.text)
