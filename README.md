@@ -52,11 +52,11 @@ NOTES.md says how guesses are judged, and how hints are chosen.
 - Every hint is one of the author's, is about a piece that isn't solved, and is given at most once.
 - No hint is given while a gentler one could help, so hints never get gentler as a session goes on. Until the session ends, a request for help gets a hint whenever one could help.
 - The reply is the answer exactly when the session is over. Only giving up ends it, or a guess with the phrase's letters and words, and such a guess always does.
-- Writing a picture's word, as one word anywhere in a guess, solves that piece. A solved piece stays solved.
+- Until then, writing a picture's word, as one word anywhere in a guess, solves that piece. A solved piece stays solved.
 - No index in the library's own code is out of range.
 
 ## What's only tested
-- Turning text into letters and words, which the proofs above rely on.
+- Turning text into letters and words, and comparing those words, which the proofs above rely on.
 - That a sound rebus is accepted, and the other reasons for refusing one.
 - The rest of judging a guess: that a piece isn't credited wrongly, what's inferred from the phrase's words or from a nearly right attempt, and which question is asked. Random games are refereed against the rules.
 - The choice between hints of equal strength.
