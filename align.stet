@@ -30,7 +30,13 @@ fn is_spelled(rebus: [Char], piece: Span, guess: Reading) -> Bool {
   claim if guess.has_part(rebus[piece.start..piece.end]) { result }
 
   for index, word in guess.parts {
+    invariant every seen in 0..index {
+      guess.at(guess.parts[seen]) != rebus[piece.start..piece.end]
+    }
+
     for start in word.start..word.end {
+      invariant start == word.start or guess.at(word) != rebus[piece.start..piece.end]
+
       if not guess.letters[start..].starts_with(rebus[piece.start..piece.end]) { continue }
       end = start + piece.size()
       last_word = guess.parts[index..].first_where(later => later.end >= end) else continue

@@ -10,6 +10,10 @@ pub fn Span.size(self) -> Size { @end - @start }
 // A string of letters, divided into parts. Those are a phrase's words, or a first reading's pieces.
 pub type Reading { pub readonly letters: List<Char> = [], pub readonly parts: List<Span> = [] }
   claim every span in @parts { span.start < span.end <= @letters.size }
+  // The parts are in order, and share no letter.
+  claim every later, span in @parts {
+    every earlier in 0..later { @parts[earlier].end <= span.start }
+  }
 
 pub fn Reading.empty() -> Reading { Reading {} }
 
@@ -46,6 +50,7 @@ pub fn Reading.has_part(self, wanted: [Char]) -> Bool { @parts.any(span => @at(s
 
 pub fn Reading.at(self, span: Span) -> [Char] {
   require span.end <= @letters.size
+  claim result.size == span.end - span.start and @has_at(span.start, result)
 
   @letters[span.start..span.end]
 }

@@ -46,7 +46,10 @@ pub type Puzzle {
   claim @kinds.size == @first.parts.size
   // **Same letters.**
   claim @first.letters == @second.letters
-  claim every hint in @hints { 0 <= hint.piece < @kinds.size }
+  claim identical(@second, Reading.of_words(@phrase))
+  claim every hint in @hints {
+    0 <= hint.piece < @kinds.size and @kinds[hint.piece] is :pictured
+  }
   // **No spoiler.**
   claim every hint in @hints { not Reading.of_words(hint.text).contains(@second.letters) }
 
@@ -60,6 +63,13 @@ export fn Puzzle.new(pieces: [Piece], phrase: Str, hints: [Hint]) -> Puzzle fail
   }
 
   claim if fails :readings_differ(_) { not readings_agree }
+
+  // The rules of a session speak of the stored pieces, so those have to be the author's.
+  claim if succeeds {
+    result.kinds == pieces.map(piece => piece.kind) and every index, piece in pieces {
+      result.first.at(result.first.parts[index]) == letters_of(piece.text)
+    }
+  }
 
   first = first_reading(pieces)
   second = Reading.of_words(phrase)
@@ -82,6 +92,10 @@ fn first_reading(pieces: [Piece]) -> Reading fails BadPuzzle {
   var reading = Reading.empty()
   for index, piece in pieces {
     invariant reading.letters == pieces[..index].flat_map(done => letters_of(done.text))
+    invariant reading.parts.size == index
+    invariant every done in 0..index {
+      reading.at(reading.parts[done]) == letters_of(pieces[done].text)
+    }
 
     spelled = letters_of(piece.text)
     if spelled.is_empty() { fail :empty_piece(index) }
@@ -92,4 +106,9 @@ fn first_reading(pieces: [Piece]) -> Reading fails BadPuzzle {
 }
 
 // Returns how many letters each word of the answer has. It's usually printed above the picture.
-export fn Puzzle.diagram(self) -> List<Size> { @second.parts.map(word => word.size()) }
+export fn Puzzle.diagram(self) -> List<Size> {
+  claim result.size == @second.parts.size
+  claim every index, word in @second.parts { result[index] == @second.at(word).size }
+
+  @second.parts.map(word => word.size())
+}

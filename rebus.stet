@@ -112,7 +112,8 @@ export fn Session.guess(edit self, typed: [u8]) -> Reply fails BadGuess {
   }
 
   claim if old @ending is none and typed.utf8() is some(text) {
-    @ending == if Reading.of_words(text).is_same_as(@puzzle.second) { some(:found) } else { none }
+    is_the_phrase = identical(Reading.of_words(text), Reading.of_words(@puzzle.phrase))
+    @ending == if is_the_phrase { some(:found) } else { none }
   }
 
   // **Fair credit.** A piece is solved by its word, wherever that stands in the guess.
