@@ -55,20 +55,41 @@ pub type Puzzle {
 
 // Checks a rebus. `pieces` is its first reading, and `phrase` is its answer.
 export fn Puzzle.new(pieces: [Piece], phrase: Str, hints: [Hint]) -> Puzzle fails BadPuzzle {
-  // **Same letters.** A rebus is accepted only if its readings agree, and they're never blamed
-  // if they do.
+  // **Same letters.** A rebus is accepted only if its readings agree.
   spec readings_agree = pieces.flat_map(piece => letters_of(piece.text)) == letters_of(phrase)
   claim if succeeds {
     readings_agree and result.phrase == phrase and result.hints == hints
   }
-
-  claim if fails :readings_differ(_) { not readings_agree }
 
   // The rules of a session speak of the stored pieces, so those have to be the author's.
   claim if succeeds {
     result.kinds == pieces.map(piece => piece.kind) and every index, piece in pieces {
       result.first.at(result.first.parts[index]) == letters_of(piece.text)
     }
+  }
+
+  // Every sound rebus is accepted, and no other.
+  claim succeeds
+    == (readings_agree
+      and pieces.any(piece => piece.kind is :pictured)
+      and (every piece in pieces { not letters_of(piece.text).is_empty() })
+      and every hint in hints {
+        is_picture(pieces, hint.piece)
+          and not unicode.trim(hint.text).is_empty()
+          and not Reading.of_words(hint.text).contains(letters_of(phrase))
+      })
+
+  // A refusal blames something that's really wrong.
+  claim if fails :readings_differ(_) { not readings_agree }
+  claim if fails :no_pictures {
+    every piece in pieces { piece.kind is :printed }
+  }
+
+  claim if fails :empty_piece(index) { letters_of(pieces[index].text).is_empty() }
+  claim if fails :hint_without_picture(index) { not is_picture(pieces, hints[index].piece) }
+  claim if fails :blank_hint(index) { unicode.trim(hints[index].text).is_empty() }
+  claim if fails :hint_spells_answer(index) {
+    Reading.of_words(hints[index].text).contains(letters_of(phrase))
   }
 
   first = first_reading(pieces)
@@ -88,7 +109,15 @@ export fn Puzzle.new(pieces: [Piece], phrase: Str, hints: [Hint]) -> Puzzle fail
   Puzzle { kinds, first, second, phrase, hints }
 }
 
+spec fn is_picture(pieces: [Piece], index: Int) -> Bool {
+  0 <= index < pieces.size and pieces[index].kind is :pictured
+}
+
 fn first_reading(pieces: [Piece]) -> Reading fails BadPuzzle {
+  claim if fails {
+    fails :empty_piece(index) and index < pieces.size and letters_of(pieces[index].text).is_empty()
+  }
+
   var reading = Reading.empty()
   for index, piece in pieces {
     invariant reading.letters == pieces[..index].flat_map(done => letters_of(done.text))
