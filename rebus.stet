@@ -89,6 +89,10 @@ spec fn Session.could_help(self, hint: Int) -> Bool {
   not @given[hint] and not @knows(@puzzle.first.parts[@puzzle.hints[hint].piece])
 }
 
+spec fn Session.is_its_answer(self, answer: Answer) -> Bool {
+  answer.phrase == @puzzle.phrase and @ending == answer.ending
+}
+
 // Starts a session. It has its own copy of the puzzle, so either may be freed first.
 export fn Session.new(puzzle: Puzzle) -> Session {
   claim identical(result.puzzle, puzzle) and result.ending is none and not result.given.has(true)
@@ -110,6 +114,8 @@ export fn Session.guess(edit self, typed: [u8]) -> Reply fails BadGuess {
   claim if succeeds {
     (result is :answer(_)) == (@ending is not none) and result is not :hint(_)
   }
+
+  claim if succeeds and result is :answer(answer) { @is_its_answer(answer) }
 
   claim if old @ending is none and typed.utf8() is some(text) {
     is_the_phrase = identical(Reading.of_words(text), Reading.of_words(@puzzle.phrase))
@@ -177,6 +183,7 @@ export fn Session.help(edit self) -> Reply {
 
   // **No spoiler.**
   claim (result is :answer(_)) == (@ending is not none)
+  claim if result is :answer(answer) { @is_its_answer(answer) }
 
   if @ending is some(ending) { return @answer(ending) }
   piece = @unsolved().first() else return :question(:regroup)
@@ -187,7 +194,7 @@ export fn Session.help(edit self) -> Reply {
 
 // Ends the session, and reveals the answer.
 export fn Session.give_up(edit self) -> Reply {
-  claim result is :answer(answer) and answer.phrase == @puzzle.phrase and @ending == answer.ending
+  claim result is :answer(answer) and @is_its_answer(answer)
   claim if old @ending is none { @ending == :gave_up }
 
   ending = @ending else :gave_up

@@ -89,6 +89,10 @@ test "help after the end repeats the answer" {
   var session = Session.new(stairs(stairs_hints))
   _ = session.give_up()
   expect session.help() == stairs_answer(:gave_up)
+
+  var winner = Session.new(stairs(stairs_hints))
+  _ = winner.guess("SALIRE, LE SCALE")
+  expect winner.help() == stairs_answer(:found)
 }
 
 test "a piece is solved once the words that it lies across are found" {
