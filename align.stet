@@ -7,6 +7,11 @@ import ./puzzle { Puzzle }
 // Returns the pictured pieces that a guess has right, in order.
 pub fn right_pieces(puzzle: Puzzle, guess: Reading) -> List<Size> {
   claim every piece in result { piece < puzzle.first.parts.size }
+  claim every piece in result {
+    puzzle.kinds[piece] is :pictured
+      and guess.has_in_a_row(puzzle.first.at(puzzle.first.parts[piece]))
+  }
+
   claim every piece, span in puzzle.first.parts {
     if puzzle.kinds[piece] is :pictured and guess.has_part(puzzle.first.at(span)) {
       result.has(piece)
@@ -28,6 +33,7 @@ pub fn right_pieces(puzzle: Puzzle, guess: Reading) -> List<Size> {
 fn is_spelled(rebus: [Char], piece: Span, guess: Reading) -> Bool {
   require piece.end <= rebus.size
   claim if guess.has_part(rebus[piece.start..piece.end]) { result }
+  claim if result { guess.has_in_a_row(rebus[piece.start..piece.end]) }
 
   for index, word in guess.parts {
     invariant every seen in 0..index {
@@ -53,6 +59,10 @@ fn is_spelled(rebus: [Char], piece: Span, guess: Reading) -> Bool {
 
 // Returns the words of the phrase that a guess has, in order.
 pub fn right_words(puzzle: Puzzle, guess: Reading) -> List<Size> {
+  claim every word in result {
+    word < puzzle.second.parts.size and guess.has_part(puzzle.second.at(puzzle.second.parts[word]))
+  }
+
   var right = List<Size>()
   for index, word in puzzle.second.parts {
     // Copying the LE from a picture shouldn't tell anyone that the phrase has the word "le".

@@ -64,3 +64,9 @@ test "a piece in its place counts for nothing if most of the guess is wrong" {
   expect right_in(dragon(), each("dolce mente", "lungo torrente")) == []
   expect right_in(stairs(), "sapere molto e male") == []
 }
+
+test "a long piece is judged as a short one is" {
+  long = rebus_of("E precipitevolissimevolmente", "E precipitevolissimevolmente")
+  expect right_in(long, each("", "ali", "E precipitevolissimevolmenti")) == []
+  expect right_in(long, "precipitevolissimevolmente") == [1]
+}

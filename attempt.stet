@@ -10,9 +10,20 @@ data Placement { piece: Size, in_rebus: Span, in_guess: Span }
 // How far the guess has run ahead of the rebus at this piece.
 fn Placement.shift(self) -> Int { @in_guess.start - @in_rebus.start }
 
+spec fn Placement.is_true_of(self, rebus: Reading, guess: [Char]) -> Bool {
+  @piece < rebus.parts.size
+    and @in_guess.end <= guess.size
+    and guess[@in_guess.start..@in_guess.end] == rebus.at(rebus.parts[@piece])
+}
+
 // Returns the pieces that stand in their places, or none of them if the guess isn't an attempt at
 // the whole rebus.
 pub fn pieces_in_place(puzzle: Puzzle, guess: Reading) -> List<Size> {
+  claim every piece in result {
+    piece < puzzle.first.parts.size
+      and guess.has_in_a_row(puzzle.first.at(puzzle.first.parts[piece]))
+  }
+
   // This couldn't pass `is_attempt`, and leaving now keeps a huge guess from needing a huge table.
   if guess.letters.size > 3 * puzzle.first.letters.size { return [] }
   placed = place(puzzle.first, guess.letters)
@@ -49,6 +60,8 @@ fn is_attempt(puzzle: Puzzle, guess: Reading, placed: [Placement]) -> Bool {
 
 // Finds whole pieces in the guess, in order and without overlap, so that they're worth the most.
 fn place(rebus: Reading, guess: [Char]) -> List<Placement> {
+  claim every placement in result { placement.is_true_of(rebus, guess) }
+
   // best[piece][at] is the most that the pieces from `piece` on are worth in guess[at..].
   var best = List.filled(rebus.parts.size + 1, List.filled(guess.size + 1, 0))
   for piece, span in reverse rebus.parts {

@@ -46,7 +46,11 @@ pub fn Reading.add_part(edit self, letters: [Char]) {
 // Returns the letters of the part at this position, if there's one.
 pub fn Reading.part(self, index: Int) -> [Char]? { @at(try @parts.get(index)) }
 
-pub fn Reading.has_part(self, wanted: [Char]) -> Bool { @parts.any(span => @at(span) == wanted) }
+pub fn Reading.has_part(self, wanted: [Char]) -> Bool {
+  claim result == any span in @parts { @letters[span.start..span.end] == wanted }
+
+  @parts.any(span => @at(span) == wanted)
+}
 
 pub fn Reading.at(self, span: Span) -> [Char] {
   require span.end <= @letters.size
@@ -65,8 +69,12 @@ pub spec fn Reading.has_at(self, start: Int, wanted: [Char]) -> Bool {
 }
 
 // Whether these letters come one after another anywhere in the reading, whatever divides them.
+pub spec fn Reading.has_in_a_row(self, wanted: [Char]) -> Bool {
+  any start in 0..@letters.size + 1 { @has_at(start, wanted) }
+}
+
 pub fn Reading.contains(self, wanted: [Char]) -> Bool {
-  claim result == any start in 0..@letters.size + 1 { @has_at(start, wanted) }
+  claim result == @has_in_a_row(wanted)
 
   for start in 0..@letters.size + 1 {
     if @letters[start..].starts_with(wanted) { return true }
