@@ -55,8 +55,16 @@ pub type Session {
   // The piece that a guess last came close to.
   last_near_miss: Size? = none,
   ending: Ending? = none,
+  // Every guess that was judged.
+  guesses: ProofOnly<List<Reading>> = proof_only([]),
 }
   claim @known.size == @puzzle.first.letters.size and @given.size == @puzzle.hints.size
+  // Printed letters are never left to solve.
+  claim every piece, span in @puzzle.first.parts {
+    if @puzzle.kinds[piece] is :printed { @knows(span) }
+  }
+  // **Fair credit.** No picture is solved, even in part, before its letters were written.
+  claim is_earned(@known, @puzzle, @guesses)
   // **Gentle first.** No hint that could still help is gentler than one that was given.
   claim every past in 0..@given.size {
     every future in 0..@given.size {
@@ -72,13 +80,35 @@ pub type Session {
       and keeps(old @given, @given)
       and (old @ending is none or @ending == old @ending)
   }
-  claim every method except [guess] { @known == old @known }
+  claim every method except [guess] { @known == old @known and identical(@guesses, old @guesses) }
   claim every method except [help] { @given == old @given }
   // **No spoiler.** Only a guess or giving up ends a session.
   claim every method except [guess, give_up] { @ending == old @ending }
 
 spec fn keeps(before: [Bool], after: [Bool]) -> Bool {
   before.size == after.size and every at in 0..before.size { after[at] or not before[at] }
+}
+
+// Whether each known letter of a picture was written, either along with the rest of that piece, or
+// in the whole word of the phrase that it belongs to.
+spec fn is_earned(known: [Bool], puzzle: Puzzle, guesses: [Reading]) -> Bool {
+  every piece, span in puzzle.first.parts {
+    every at in span.start..span.end {
+      if known[at] and puzzle.kinds[piece] is :pictured {
+        wrote_piece(guesses, puzzle.first.at(span)) or wrote_word_at(guesses, puzzle.second, at)
+      }
+    }
+  }
+}
+
+spec fn wrote_piece(guesses: [Reading], piece: [Char]) -> Bool {
+  any guess in guesses { guess.has_in_a_row(piece) }
+}
+
+spec fn wrote_word_at(guesses: [Reading], phrase: Reading, at: Int) -> Bool {
+  any word in phrase.parts {
+    word.start <= at < word.end and any guess in guesses { guess.has_part(phrase.at(word)) }
+  }
 }
 
 spec fn Session.knows(self, span: Span) -> Bool {
@@ -96,6 +126,12 @@ spec fn Session.is_its_answer(self, answer: Answer) -> Bool {
 // Starts a session. It has its own copy of the puzzle, so either may be freed first.
 export fn Session.new(puzzle: Puzzle) -> Session {
   claim identical(result.puzzle, puzzle) and result.ending is none and not result.given.has(true)
+
+  // **Fair credit.** Nothing has been guessed, and every picture is left to solve.
+  claim result.guesses.size == 0
+  claim every piece, span in puzzle.first.parts {
+    result.knows(span) == (puzzle.kinds[piece] is :printed)
+  }
 
   var known = List.filled(puzzle.first.letters.size, false)
   for index, piece in puzzle.first.parts {
@@ -132,8 +168,12 @@ export fn Session.guess(edit self, typed: [u8]) -> Reply fails BadGuess {
     }
   }
 
+  claim if old @ending is none and typed.utf8() is some(text) {
+    identical(@guesses, old @guesses + [Reading.of_words(text)])
+  }
+
   claim fails == (old @ending is none and typed.utf8() is none)
-  claim if fails { identical(self, old self) }
+  claim if fails or old @ending is not none { identical(self, old self) }
 
   if @ending is some(ending) { return @answer(ending) }
   guess = Reading.of_words(typed.utf8() else fail :not_utf8)
@@ -141,8 +181,12 @@ export fn Session.guess(edit self, typed: [u8]) -> Reply fails BadGuess {
   unsolved_before = @unsolved()
   var pieces = align.right_pieces(@puzzle, guess)
   words = align.right_words(@puzzle, guess)
+  @guesses = proof_only(@guesses + [guess])
+  prove is_earned(@known, @puzzle, @guesses)
   learn_parts(edit @known, @puzzle.first, pieces)
+  prove is_earned(@known, @puzzle, @guesses)
   learn_parts(edit @known, @puzzle.second, words)
+  prove is_earned(@known, @puzzle, @guesses)
   if guess.is_same_as(@puzzle.second) {
     @ending = :found
     return @answer(:found)
@@ -207,6 +251,14 @@ export fn Session.unsolved(self) -> List<Size> {
   claim every piece in result { piece < @puzzle.first.parts.size }
   claim every piece, span in @puzzle.first.parts { result.has(piece) == not @knows(span) }
 
+  // **Fair credit.** A picture stays on the list until the solver has written all its letters.
+  claim every piece, span in @puzzle.first.parts {
+    if @puzzle.kinds[piece] is :pictured and not result.has(piece) {
+      wrote_piece(@guesses, @puzzle.first.at(span))
+        or every at in span.start..span.end { wrote_word_at(@guesses, @puzzle.second, at) }
+    }
+  }
+
   var pieces = List<Size>()
   for piece in 0..@puzzle.first.parts.size {
     if not @is_solved(piece) { pieces.push(piece) }
@@ -221,6 +273,12 @@ fn learn_parts(edit known: [Bool], reading: Reading, parts: [Size]) {
   claim keeps(old known, known)
   claim every part in parts {
     every at in reading.parts[part].start..reading.parts[part].end { known[at] }
+  }
+
+  claim every at in 0..known.size {
+    if known[at] and not (old known)[at] {
+      any part in parts { reading.parts[part].start <= at < reading.parts[part].end }
+    }
   }
 
   for part in parts { learn(edit known, reading.parts[part]) }
