@@ -13,7 +13,7 @@ pub fn right_pieces(puzzle: Puzzle, guess: Reading) -> List<Size> {
   }
 
   claim every piece, span in puzzle.first.parts {
-    if puzzle.kinds[piece] is :pictured and guess.has_part(puzzle.first.at(span)) {
+    if puzzle.kinds[piece] is :pictured and guess.spells(puzzle.first.at(span)) {
       result.has(piece)
     }
   }
@@ -32,16 +32,14 @@ pub fn right_pieces(puzzle: Puzzle, guess: Reading) -> List<Size> {
 // in "S ali re", both "ali" and "salire" have the wings, but "alibi" doesn't.
 fn is_spelled(rebus: [Char], piece: Span, guess: Reading) -> Bool {
   require piece.end <= rebus.size
-  claim if guess.has_part(rebus[piece.start..piece.end]) { result }
+  claim if guess.spells(rebus[piece.start..piece.end]) { result }
   claim if result { guess.has_in_a_row(rebus[piece.start..piece.end]) }
 
   for index, word in guess.parts {
-    invariant every seen in 0..index {
-      guess.at(guess.parts[seen]) != rebus[piece.start..piece.end]
-    }
+    invariant every seen in 0..index { not guess.spells_from(seen, rebus[piece.start..piece.end]) }
 
     for start in word.start..word.end {
-      invariant start == word.start or guess.at(word) != rebus[piece.start..piece.end]
+      invariant start == word.start or not guess.spells_from(index, rebus[piece.start..piece.end])
 
       if not guess.letters[start..].starts_with(rebus[piece.start..piece.end]) { continue }
       end = start + piece.size()

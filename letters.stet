@@ -48,8 +48,20 @@ pub fn Reading.part(self, index: Int) -> [Char]? { @at(try @parts.get(index)) }
 
 pub fn Reading.has_part(self, wanted: [Char]) -> Bool {
   claim result == any span in @parts { @letters[span.start..span.end] == wanted }
+  claim if result { @spells(wanted) }
 
   @parts.any(span => @at(span) == wanted)
+}
+
+// Whether one whole part, or several whole parts in a row, have just these letters.
+pub spec fn Reading.spells(self, wanted: [Char]) -> Bool {
+  any first in 0..@parts.size { @spells_from(first, wanted) }
+}
+
+pub spec fn Reading.spells_from(self, first: Int, wanted: [Char]) -> Bool {
+  start = @parts[first].start
+  @has_at(start, wanted)
+    and any last in first..@parts.size { @parts[last].end == start + wanted.size }
 }
 
 pub fn Reading.at(self, span: Span) -> [Char] {

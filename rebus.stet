@@ -158,11 +158,12 @@ export fn Session.guess(edit self, typed: [u8]) -> Reply fails BadGuess {
     @ending == if is_the_phrase { some(:found) } else { none }
   }
 
-  // **Fair credit.** A piece is solved by its word, wherever that stands in the guess.
+  // **Fair credit.** A piece is solved by its word, wherever that stands in the guess, and even if
+  // it's written as several words.
   claim if old @ending is none and typed.utf8() is some(text) {
     every piece, span in @puzzle.first.parts {
       if @puzzle.kinds[piece] is :pictured
-          and Reading.of_words(text).has_part(@puzzle.first.at(span)) {
+          and Reading.of_words(text).spells(@puzzle.first.at(span)) {
         @knows(span)
       }
     }
