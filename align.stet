@@ -4,8 +4,16 @@ import ./attempt
 import ./letters { Reading, Span }
 import ./puzzle { Puzzle }
 
+// Whether these positions are in order, with no repeats.
+pub spec fn is_rising(positions: [Size]) -> Bool {
+  every later, position in positions {
+    every earlier in 0..later { positions[earlier] < position }
+  }
+}
+
 // Returns the pictured pieces that a guess has right, in order.
 pub fn right_pieces(puzzle: Puzzle, guess: Reading) -> List<Size> {
+  claim is_rising(result)
   claim every piece in result { piece < puzzle.first.parts.size }
   claim every piece in result {
     puzzle.kinds[piece] is :pictured
@@ -57,6 +65,11 @@ fn is_spelled(rebus: [Char], piece: Span, guess: Reading) -> Bool {
 
 // Returns the words of the phrase that a guess has, in order.
 pub fn right_words(puzzle: Puzzle, guess: Reading) -> List<Size> {
+  claim is_rising(result)
+  claim every word in 0..puzzle.second.parts.size {
+    if has_unprinted_word(puzzle, guess, word) { result.has(word) }
+  }
+
   claim every word in result {
     word < puzzle.second.parts.size and guess.has_part(puzzle.second.at(puzzle.second.parts[word]))
   }
@@ -75,6 +88,15 @@ pub fn right_words(puzzle: Puzzle, guess: Reading) -> List<Size> {
   }
 
   right
+}
+
+// Whether the guess has this word of the phrase whole, and couldn't have copied it from the
+// picture.
+pub spec fn has_unprinted_word(puzzle: Puzzle, guess: Reading, word: Int) -> Bool {
+  wanted = puzzle.second.at(puzzle.second.parts[word])
+  guess.has_part(wanted) and every piece, span in puzzle.first.parts {
+    puzzle.kinds[piece] is :pictured or puzzle.first.at(span) != wanted
+  }
 }
 
 fn is_printed(puzzle: Puzzle, word: [Char]) -> Bool {

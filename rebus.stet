@@ -119,6 +119,22 @@ spec fn Session.could_help(self, hint: Int) -> Bool {
   not @given[hint] and not @knows(@puzzle.first.parts[@puzzle.hints[hint].piece])
 }
 
+spec fn Session.is_true(self, right: Confirmation, guess: Reading) -> Bool {
+  are_solved = every piece in right.pieces {
+    piece < @puzzle.kinds.size
+      and @puzzle.kinds[piece] is :pictured
+      and @knows(@puzzle.first.parts[piece])
+  }
+
+  are_written = every word in right.words {
+    @puzzle.second.parts.get(word) is some(span)
+      and guess.has_part(@puzzle.second.at(span))
+      and @knows(span)
+  }
+
+  are_solved and are_written and align.is_rising(right.pieces) and align.is_rising(right.words)
+}
+
 spec fn Session.is_its_answer(self, answer: Answer) -> Bool {
   answer.phrase == @puzzle.phrase and @ending == answer.ending
 }
@@ -173,6 +189,28 @@ export fn Session.guess(edit self, typed: [u8]) -> Reply fails BadGuess {
     identical(@guesses, old @guesses + [Reading.of_words(text)])
   }
 
+  // A confirmation names solved pictures and written words, each once and in order.
+  claim if succeeds and result is :confirmation(right) and typed.utf8() is some(text) {
+    @is_true(right, Reading.of_words(text))
+  }
+
+  // It names each piece that the guess solved, and each unprinted word of the phrase that it has.
+  claim if succeeds and @ending is none {
+    every piece, span in @puzzle.first.parts {
+      if @knows(span) and not (old self).knows(span) {
+        result is :confirmation(right) and right.pieces.has(piece)
+      }
+    }
+  }
+
+  claim if succeeds and @ending is none and typed.utf8() is some(text) {
+    every word in 0..@puzzle.second.parts.size {
+      if align.has_unprinted_word(@puzzle, Reading.of_words(text), word) {
+        result is :confirmation(right) and right.words.has(word)
+      }
+    }
+  }
+
   claim fails == (old @ending is none and typed.utf8() is none)
   claim if fails or old @ending is not none { identical(self, old self) }
 
@@ -194,11 +232,7 @@ export fn Session.guess(edit self, typed: [u8]) -> Reply fails BadGuess {
   }
 
   // A piece that lies across several words is solved by the last of them to be found.
-  for piece in unsolved_before {
-    if @is_solved(piece) { pieces.push_unique(piece) }
-  }
-
-  pieces.sort()
+  @add_solved(edit pieces, unsolved_before)
 
   next = @next_question(guess)
   if next is :almost_piece(piece) { @last_near_miss = piece }
@@ -266,6 +300,33 @@ export fn Session.unsolved(self) -> List<Size> {
   }
 
   pieces
+}
+
+// Adds those of the candidates that are now solved, and keeps the pieces in order.
+fn Session.add_solved(self, edit pieces: List<Size>, candidates: [Size]) {
+  proved require align.is_rising(pieces),
+    every piece in candidates { piece < @puzzle.first.parts.size }
+  claim align.is_rising(pieces)
+  claim every piece: Size {
+    pieces.has(piece)
+      == ((old pieces).has(piece) or (candidates.has(piece) and @knows(@puzzle.first.parts[piece])))
+  }
+
+  for done, piece in candidates {
+    invariant every later, listed in pieces {
+      every earlier in 0..later { pieces[earlier] != listed }
+    }
+
+    invariant every other: Size {
+      pieces.has(other)
+        == ((old pieces).has(other)
+          or (candidates[..done].has(other) and @knows(@puzzle.first.parts[other])))
+    }
+
+    if @is_solved(piece) { pieces.push_unique(piece) }
+  }
+
+  pieces.sort()
 }
 
 fn learn_parts(edit known: [Bool], reading: Reading, parts: [Size]) {

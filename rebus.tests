@@ -101,6 +101,12 @@ test "a piece is solved once the words that it lies across are found" {
   expect session.guess("case") == confirms([1], :regroup, words: [0])
 }
 
+test "a piece that words complete is listed in its place among the others" {
+  var session = Session.new(rebus_of("CA sera re", "Case rare"))
+  _ = session.guess("case")
+  expect session.guess("rare") == confirms([1, 2], :regroup, words: [1])
+}
+
 test "between equally gentle hints, it's the piece with the least left to find" {
   var session = Session.new(stairs([
     Hint { piece: 1, strength: 1, text: "ali" },
