@@ -6,6 +6,12 @@ import ./puzzle { Puzzle }
 // Whether some word of the guess comes close to `wanted`. A word that's right for another piece or
 // word doesn't count, or finding "ali" would hint that the next picture is "ala" or "alito".
 pub fn comes_close(puzzle: Puzzle, guess: Reading, wanted: [Char]) -> Bool {
+  claim result == any span in guess.parts {
+    is_close(guess.at(span), wanted)
+      and (every piece in puzzle.first.parts { puzzle.first.at(piece) != guess.at(span) })
+      and (every word in puzzle.second.parts { puzzle.second.at(word) != guess.at(span) })
+  }
+
   guess.parts.any(span => {
     typed = guess.at(span)
     is_close(typed, wanted)

@@ -80,7 +80,11 @@ pub type Session {
       and keeps(old @given, @given)
       and (old @ending is none or @ending == old @ending)
   }
-  claim every method except [guess] { @known == old @known and identical(@guesses, old @guesses) }
+  claim every method except [guess] {
+    @known == old @known
+      and @last_near_miss == old @last_near_miss
+      and identical(@guesses, old @guesses)
+  }
   claim every method except [help] { @given == old @given }
   // **No spoiler.** Only a guess or giving up ends a session.
   claim every method except [guess, give_up] { @ending == old @ending }
@@ -135,6 +139,48 @@ spec fn Session.is_true(self, right: Confirmation, guess: Reading) -> Bool {
   are_solved and are_written and align.is_rising(right.pieces) and align.is_rising(right.words)
 }
 
+spec fn question_in(reply: Reply) -> Question? {
+  match reply {
+    :confirmation(right) => right.next
+    :question(question) => question
+    :hint(_) | :answer(_) => none
+  }
+}
+
+spec fn Session.is_worth_asking(self, question: Question, guess: Reading) -> Bool {
+  nears_a_piece = any piece in 0..@puzzle.first.parts.size {
+    @nearly_has(guess, @puzzle.first, piece)
+  }
+
+  nears_a_word = any word in 0..@puzzle.second.parts.size {
+    @nearly_has(guess, @puzzle.second, word)
+  }
+
+  match question {
+    :what_is(piece) => @is_first_unsolved(piece) and not nears_a_piece and not nears_a_word
+    :almost_piece(piece) => @nearly_has(guess, @puzzle.first, piece)
+    :almost_word(word) => @nearly_has(guess, @puzzle.second, word) and not nears_a_piece
+    :regroup => @has_every_piece()
+    :out_of_hints(_) => false
+  }
+}
+
+spec fn Session.nearly_has(self, guess: Reading, reading: Reading, part: Int) -> Bool {
+  reading.parts.get(part) is some(span)
+    and not @knows(span)
+    and near.comes_close(@puzzle, guess, reading.at(span))
+}
+
+spec fn Session.is_first_unsolved(self, piece: Int) -> Bool {
+  @puzzle.first.parts.get(piece) is some(span)
+    and not @knows(span)
+    and every earlier in 0..piece { @knows(@puzzle.first.parts[earlier]) }
+}
+
+spec fn Session.has_every_piece(self) -> Bool {
+  every span in @puzzle.first.parts { @knows(span) }
+}
+
 spec fn Session.is_its_answer(self, answer: Answer) -> Bool {
   answer.phrase == @puzzle.phrase and @ending == answer.ending
 }
@@ -144,7 +190,7 @@ export fn Session.new(puzzle: Puzzle) -> Session {
   claim identical(result.puzzle, puzzle) and result.ending is none and not result.given.has(true)
 
   // **Fair credit.** Nothing has been guessed, and every picture is left to solve.
-  claim result.guesses.size == 0
+  claim result.guesses.size == 0 and result.last_near_miss is none
   claim every piece, span in puzzle.first.parts {
     result.knows(span) == (puzzle.kinds[piece] is :printed)
   }
@@ -211,6 +257,14 @@ export fn Session.guess(edit self, typed: [u8]) -> Reply fails BadGuess {
     }
   }
 
+  // Its question is about something that's still hidden, and the latest near miss is remembered.
+  claim if succeeds and @ending is none and typed.utf8() is some(text) {
+    question_in(result) is some(question)
+      and @is_worth_asking(question, Reading.of_words(text))
+      and @last_near_miss
+        == if question is :almost_piece(piece) { some(piece) } else { old @last_near_miss }
+  }
+
   claim fails == (old @ending is none and typed.utf8() is none)
   claim if fails or old @ending is not none { identical(self, old self) }
 
@@ -260,6 +314,14 @@ export fn Session.help(edit self) -> Reply {
     }
   }
 
+  // With no hint to give, it asks about the first unsolved piece, or else about the phrase.
+  claim match result {
+    :question(:out_of_hints(piece)) => @is_first_unsolved(piece)
+    :question(:regroup) => @has_every_piece()
+    :question(_) | :confirmation(_) => false
+    :hint(_) | :answer(_) => true
+  }
+
   // **No spoiler.**
   claim (result is :answer(_)) == (@ending is not none)
   claim if result is :answer(answer) { @is_its_answer(answer) }
@@ -283,6 +345,7 @@ export fn Session.give_up(edit self) -> Reply {
 
 // Returns the pictured pieces that the solver doesn't have yet, in order.
 export fn Session.unsolved(self) -> List<Size> {
+  claim align.is_rising(result)
   claim every piece in result { piece < @puzzle.first.parts.size }
   claim every piece, span in @puzzle.first.parts { result.has(piece) == not @knows(span) }
 
@@ -399,6 +462,8 @@ fn Session.rank(self, hint: Hint) -> (Int, Bool, Int) {
 }
 
 fn Session.next_question(self, guess: Reading) -> Question {
+  claim @is_worth_asking(result, guess)
+
   first_unsolved = @unsolved().first() else return :regroup
   if @near_miss(guess, @puzzle.first) is some(piece) { return :almost_piece(piece) }
   if @near_miss(guess, @puzzle.second) is some(word) { return :almost_word(word) }

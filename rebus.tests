@@ -135,9 +135,28 @@ test "one piece's word isn't a near miss for another" {
   expect session.guess("ala") == confirms([1], :what_is(4))
 }
 
+test "a word of the phrase isn't a near miss for a piece, or for another word" {
+  var near_a_piece = Session.new(rebus_of("treno TE", "Tre note"))
+  expect near_a_piece.guess("tren") == :question(:almost_piece(0))
+  expect near_a_piece.guess("tre") == confirms([], :what_is(0), words: [0])
+
+  var near_a_word = Session.new(rebus_of("RO sero SSE", "Rose rosse"))
+  expect near_a_word.guess("rose") == confirms([], :what_is(1), words: [0])
+}
+
 test "help follows a near miss, but only among the gentlest hints" {
   var session = Session.new(stairs(stairs_hints))
   _ = session.guess("ala")
   expect session.remaining_hints()
     == ["esca -1", "ali 2", "ali 5", "re 5, first", "re 5, second", "esca 9"]
+}
+
+test "help follows the latest near miss of a piece, whatever is guessed after it" {
+  var session = Session.new(stairs([
+    Hint { piece: 1, strength: 1, text: "ali" },
+    Hint { piece: 2, strength: 1, text: "re" },
+    Hint { piece: 4, strength: 1, text: "esca" },
+  ]))
+  for guess in ["ala", "pesca", each("piume", "scala")] { _ = session.guess(guess) }
+  expect session.remaining_hints() == ["esca", "re", "ali"]
 }
