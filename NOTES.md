@@ -29,4 +29,5 @@ The examples are for "S ali re L esca LE", which is "Salire le scale".
 
 ## Choosing a hint
 - Between hints of equal strength, the piece of the latest near miss comes first, then the piece with the fewest unknown letters, and then the author's order.
+- Two hints are the same if they have the same piece and exactly the same text, whatever their strengths. Only the gentlest is given.
 - A hint may name its own piece, but only a guess solves one. The library makes up no hints of its own.

@@ -119,8 +119,13 @@ spec fn Session.knows(self, span: Span) -> Bool {
   every at in span.start..span.end { @known[at] }
 }
 
-spec fn Session.could_help(self, hint: Int) -> Bool {
-  not @given[hint] and not @knows(@puzzle.first.parts[@puzzle.hints[hint].piece])
+spec fn Session.could_help(self, index: Int) -> Bool {
+  hint = @puzzle.hints[index]
+  is_new = every past, other in @puzzle.hints {
+    if @given[past] { other.piece != hint.piece or other.text != hint.text }
+  }
+
+  is_new and not @knows(@puzzle.first.parts[hint.piece])
 }
 
 spec fn Session.is_true(self, right: Confirmation, guess: Reading) -> Bool {
@@ -446,10 +451,19 @@ fn Session.smallest_useful_hint(self) -> Size? {
       if @could_help(seen) { useful.has(seen) }
     }
 
-    if not @given[index] and not @is_solved(hint.piece) { useful.push(index) }
+    if not @is_solved(hint.piece) and not @was_given(hint) { useful.push(index) }
   }
 
   useful.min_by(index => @rank(@puzzle.hints[index]))
+}
+
+// An author may list a hint twice, so this goes by what it says and not by its position.
+fn Session.was_given(self, hint: Hint) -> Bool {
+  for index, other in @puzzle.hints {
+    if @given[index] and other.piece == hint.piece and other.text == hint.text { return true }
+  }
+
+  false
 }
 
 // Lower comes first. Between hints that are as gentle, it's the one for the piece that the solver

@@ -79,6 +79,17 @@ test "hints skip the pieces that a guess has solved, even inside a longer word" 
   expect session.help() == :question(:out_of_hints(4))
 }
 
+test "a hint that's listed twice for a piece is given once" {
+  var session = Session.new(stairs([
+    Hint { piece: 1, strength: each(1, 2), text: "Guarda meglio" },
+    Hint { piece: 1, strength: 1, text: "Guarda meglio" },
+    Hint { piece: 4, strength: 3, text: "Guarda meglio" },
+  ]))
+  expect session.help() == :hint(Hint { piece: 1, strength: 1, text: "Guarda meglio" })
+  expect session.help() == :hint(Hint { piece: 4, strength: 3, text: "Guarda meglio" })
+  expect session.help() == :question(:out_of_hints(1))
+}
+
 test "a solver who has every piece is asked to regroup, and isn't told the answer" {
   var session = Session.new(stairs(stairs_hints))
   _ = session.guess("ali re esca")
