@@ -119,13 +119,38 @@ spec fn Session.knows(self, span: Span) -> Bool {
   every at in span.start..span.end { @known[at] }
 }
 
-spec fn Session.could_help(self, index: Int) -> Bool {
-  hint = @puzzle.hints[index]
-  is_new = every past, other in @puzzle.hints {
+spec fn Session.is_new(self, hint: Hint) -> Bool {
+  every past, other in @puzzle.hints {
     if @given[past] { other.piece != hint.piece or other.text != hint.text }
   }
+}
 
-  is_new and not @knows(@puzzle.first.parts[hint.piece])
+spec fn Session.could_help(self, hint: Int) -> Bool {
+  @is_new(@puzzle.hints[hint]) and not @knows(@puzzle.first.parts[@puzzle.hints[hint].piece])
+}
+
+// The order of two hints that are as gentle as each other.
+spec fn Session.wins_tie(self, hint: Int, rival: Int) -> Bool {
+  (piece, other) = (@puzzle.hints[hint].piece, @puzzle.hints[rival].piece)
+  if piece != other and @last_near_miss is some(missed) and (missed == piece or missed == other) {
+    return missed == piece
+  }
+
+  lead = @letters_left(other) - @letters_left(piece)
+  lead > 0 or (lead == 0 and hint <= rival)
+}
+
+spec fn Session.wins_every_tie(self, hint: Int) -> Bool {
+  every rival in 0..@given.size {
+    if @could_help(rival) and @puzzle.hints[rival].strength == @puzzle.hints[hint].strength {
+      @wins_tie(hint, rival)
+    }
+  }
+}
+
+spec fn Session.letters_left(self, piece: Int) -> Int {
+  span = @puzzle.first.parts[piece]
+  @known[span.start..span.end].count(is_known => not is_known)
 }
 
 spec fn Session.is_true(self, right: Confirmation, guess: Reading) -> Bool {
@@ -319,6 +344,10 @@ export fn Session.help(edit self) -> Reply {
     }
   }
 
+  claim every index in 0..@given.size {
+    if @given[index] and not (old @given)[index] { (old self).wins_every_tie(index) }
+  }
+
   // With no hint to give, it asks about the first unsolved piece, or else about the phrase.
   claim match result {
     :question(:out_of_hints(piece)) => @is_first_unsolved(piece)
@@ -438,6 +467,7 @@ fn Session.unknown_letters(self, span: Span) -> Int {
 
 fn Session.smallest_useful_hint(self) -> Size? {
   claim if result is some(chosen) { chosen < @given.size and @could_help(chosen) }
+  claim if result is some(chosen) { @wins_every_tie(chosen) }
   claim every index in 0..@given.size {
     if @could_help(index) {
       result is some(chosen) and @puzzle.hints[chosen].strength <= @puzzle.hints[index].strength
@@ -446,6 +476,7 @@ fn Session.smallest_useful_hint(self) -> Size? {
 
   var useful = List<Size>()
   for index, hint in @puzzle.hints {
+    invariant align.is_rising(useful)
     invariant every listed in useful { listed < index and @could_help(listed) }
     invariant every seen in 0..index {
       if @could_help(seen) { useful.has(seen) }
@@ -459,6 +490,8 @@ fn Session.smallest_useful_hint(self) -> Size? {
 
 // An author may list a hint twice, so this goes by what it says and not by its position.
 fn Session.was_given(self, hint: Hint) -> Bool {
+  claim result == not @is_new(hint)
+
   for index, other in @puzzle.hints {
     if @given[index] and other.piece == hint.piece and other.text == hint.text { return true }
   }
