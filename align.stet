@@ -67,7 +67,7 @@ fn is_spelled(rebus: [Char], piece: Span, guess: Reading) -> Bool {
 pub fn right_words(puzzle: Puzzle, guess: Reading) -> List<Size> {
   claim is_rising(result)
   claim every word in 0..puzzle.second.parts.size {
-    if has_unprinted_word(puzzle, guess, word) { result.has(word) }
+    result.has(word) == has_word(puzzle, guess, word)
   }
 
   claim every word in result {
@@ -76,6 +76,11 @@ pub fn right_words(puzzle: Puzzle, guess: Reading) -> List<Size> {
 
   var right = List<Size>()
   for index, word in puzzle.second.parts {
+    invariant every listed in right { listed < index and has_word(puzzle, guess, listed) }
+    invariant every seen in 0..index {
+      if has_word(puzzle, guess, seen) { right.has(seen) }
+    }
+
     // Copying the LE from a picture shouldn't tell anyone that the phrase has the word "le".
     needs_context = is_printed(puzzle, puzzle.second.at(word))
     for position, typed in guess.parts {
@@ -90,13 +95,26 @@ pub fn right_words(puzzle: Puzzle, guess: Reading) -> List<Size> {
   right
 }
 
-// Whether the guess has this word of the phrase whole, and couldn't have copied it from the
-// picture.
-pub spec fn has_unprinted_word(puzzle: Puzzle, guess: Reading, word: Int) -> Bool {
-  wanted = puzzle.second.at(puzzle.second.parts[word])
-  guess.has_part(wanted) and every piece, span in puzzle.first.parts {
-    puzzle.kinds[piece] is :pictured or puzzle.first.at(span) != wanted
+// Whether the guess has this word of the phrase whole, with a right word beside it if it could have
+// been copied from the picture.
+pub spec fn has_word(puzzle: Puzzle, guess: Reading, word: Int) -> Bool {
+  phrase = puzzle.second
+  is_on_show = any piece, span in puzzle.first.parts {
+    puzzle.kinds[piece] is :printed and puzzle.first.at(span) == phrase.at(phrase.parts[word])
   }
+
+  any position in 0..guess.parts.size {
+    are_same(phrase, word, guess, position)
+      and (not is_on_show
+        or are_same(phrase, word - 1, guess, position - 1)
+        or are_same(phrase, word + 1, guess, position + 1))
+  }
+}
+
+spec fn are_same(phrase: Reading, word: Int, guess: Reading, position: Int) -> Bool {
+  0 <= word < phrase.parts.size
+    and 0 <= position < guess.parts.size
+    and phrase.at(phrase.parts[word]) == guess.at(guess.parts[position])
 }
 
 fn is_printed(puzzle: Puzzle, word: [Char]) -> Bool {
@@ -108,6 +126,10 @@ fn is_printed(puzzle: Puzzle, word: [Char]) -> Bool {
 }
 
 fn shares_a_neighbor(phrase: Reading, index: Size, guess: Reading, position: Size) -> Bool {
+  claim result
+    == (are_same(phrase, index - 1, guess, position - 1)
+      or are_same(phrase, index + 1, guess, position + 1))
+
   [-1, 1].any(side => {
     phrase.part(index + side) is some(word)
       and guess.part(position + side) is some(typed)

@@ -44,6 +44,9 @@ test "a word of the phrase is right only if it's whole" {
 
 test "a word that's also printed on the picture needs its neighbor" {
   expect words_in(stairs(), each("le", "S ali re L amo LE", "le vette")) == []
+  expect words_in(stairs(), "le scalette") == []
+  expect words_in(stairs(), "scale le salire") == [0, 2]
+  expect words_in(stairs(), "le vette o le scale") == [1, 2]
   expect words_in(stairs(), "salire le vette") == [0, 1]
   expect words_in(stairs(), "lavare le scale") == [1, 2]
 }

@@ -270,7 +270,7 @@ export fn Session.guess(edit self, typed: [u8]) -> Reply fails BadGuess {
     @is_true(right, Reading.of_words(text))
   }
 
-  // It names each piece that the guess solved, and each unprinted word of the phrase that it has.
+  // It names each piece that the guess solved, and just the words of the phrase that it has.
   claim if succeeds and @ending is none {
     every piece, span in @puzzle.first.parts {
       if @knows(span) and not (old self).knows(span) {
@@ -281,9 +281,8 @@ export fn Session.guess(edit self, typed: [u8]) -> Reply fails BadGuess {
 
   claim if succeeds and @ending is none and typed.utf8() is some(text) {
     every word in 0..@puzzle.second.parts.size {
-      if align.has_unprinted_word(@puzzle, Reading.of_words(text), word) {
-        result is :confirmation(right) and right.words.has(word)
-      }
+      (result is :confirmation(right) and right.words.has(word))
+        == align.has_word(@puzzle, Reading.of_words(text), word)
     }
   }
 
