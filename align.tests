@@ -73,3 +73,69 @@ test "a long piece is judged as a short one is" {
   expect right_in(long, each("", "ali", "E precipitevolissimevolmenti")) == []
   expect right_in(long, "precipitevolissimevolmente") == [1]
 }
+
+test "a longer word isn't the piece at either end of an attempt" {
+  expect right_in(rebus_of("esca LE", "E scale"), "pesca le") == []
+  expect right_in(rebus_of("S ali re", "Salire"), "S ali regina") == [1]
+}
+
+test "a piece that's out of step is in place if a word starts or ends with it" {
+  expect right_in(stairs(), "S poi alite le scale") == [1, 4]
+  expect right_in(stairs(), "sapore poi le scale") == [2, 4]
+}
+
+test "an attempt needs every printed letter" {
+  expect right_in(stairs(), "valite le scale") == [4]
+  expect right_in(stairs(), each("salite te scale", "salite le scala")) == []
+}
+
+test "an attempt needs half of all the letters in its pieces" {
+  // Its pieces have 11 of the rebus's 13 letters, and 11 of its own 31.
+  expect right_in(stairs(), "salite le scale {"z".repeat(18)}") == [1, 4]
+  expect right_in(stairs(), "salite le scale {"z".repeat(19)}") == [4]
+}
+
+// Tries each run of whole words at each place in the rebus.
+fn is_spelled_by_search(rebus: [Char], piece: Span, guess: Reading) -> Bool {
+  for index, first in guess.parts {
+    for last in guess.parts[index..] {
+      run = guess.letters[first.start..last.end]
+      for at in 0..=piece.start {
+        if at + run.size >= piece.end and rebus[at..].starts_with(run) { return true }
+      }
+    }
+  }
+
+  false
+}
+
+// What a solver does with a letter as they copy out the rebus.
+type Stroke = copy_it | copy_and_divide | change_it | skip_it
+type Position = Int where 0 <= it < 16
+
+test "a piece is spelled just when a search finds a stretch around it" (
+  is_a: [Bool; 16],
+  slips: List<(Position, Stroke)>,
+) {
+  var strokes = [Stroke.copy_it; 16]
+  for (at, stroke) in slips.first_items(6) { strokes[at] = stroke }
+
+  rebus = is_a.map(yes => if yes { Char('a') } else { Char('b') })
+  var typed = ""
+  for at, letter in rebus {
+    match strokes[at] {
+      :copy_it => typed.push_char(letter)
+      :copy_and_divide => typed.add("{letter} ")
+      :change_it => typed.add(if is_a[at] { "b" } else { "a" })
+      :skip_it => {}
+    }
+  }
+
+  guess = Reading.of_words(typed)
+  for end in 1..=rebus.size {
+    for start in 0..end {
+      piece = Span { start, end }
+      expect is_spelled(rebus, piece, guess) == is_spelled_by_search(rebus, piece, guess)
+    }
+  }
+}

@@ -5,12 +5,23 @@ fn chars_of(word: [Letter]) -> List<Char> {
   word.map(letter => if letter is :a { 'a' } else { 'b' })
 }
 
+// Two for each letter, and one for being at the true distance from either end.
+fn plain_worth(rebus: Reading, piece: Span, guess: [Char], at: Size) -> Int? {
+  end = at + piece.size()
+  if end > guess.size or guess[at..end] != rebus.at(piece) { return none }
+  if at == piece.start or guess[end..].size == rebus.letters[piece.end..].size {
+    return 2 * piece.size() + 1
+  }
+
+  2 * piece.size()
+}
+
 // Tries every way to place the pieces from `piece` on.
 fn best_by_search(rebus: Reading, guess: [Char], piece: Size, from: Size) -> Int {
   span = rebus.parts.get(piece) else return 0
   var best = best_by_search(rebus, guess, piece + 1, from)
   for at in from..guess.size {
-    worth = worth_at(rebus, span, guess, at) else continue
+    worth = plain_worth(rebus, span, guess, at) else continue
     best = max(best, worth + best_by_search(rebus, guess, piece + 1, at + span.size()))
   }
 
@@ -29,7 +40,7 @@ test "pieces are placed in order, as well as a full search could" (
   for placement in place(rebus, guess) {
     expect placement.piece >= next_piece and placement.in_guess.start >= next_letter
     expect guess[placement.in_guess.start..placement.in_guess.end] == rebus.part(placement.piece)
-    total += worth_at(rebus, placement.in_rebus, guess, placement.in_guess.start)
+    total += plain_worth(rebus, placement.in_rebus, guess, placement.in_guess.start)
       else panic("absent")
     (next_piece, next_letter) = (placement.piece + 1, placement.in_guess.end)
   }
