@@ -86,6 +86,8 @@ pub fn right_words(puzzle: Puzzle, guess: Reading) -> List<Size> {
     for position, typed in guess.parts {
       if guess.at(typed) != puzzle.second.at(word) { continue }
       if not needs_context or shares_a_neighbor(puzzle.second, index, guess, position) {
+        // This is the position that `has_word` asks for. The proof is slow without it.
+        prove are_same(puzzle.second, index, guess, position) and has_word(puzzle, guess, index)
         right.push(index)
         break
       }
