@@ -13,6 +13,27 @@ test are_close {
   "", "ali"             => false
 }
 
+// The lengths are those of the longer word.
+table slips_allowed(length: Int) -> Int {
+  3..=4   => 1
+  5..=7   => 2
+  8..=10  => 3
+  11..=13 => 4
+  else    => 0
+}
+
+test "about one letter in three may be wrong, missing or extra" {
+  for length in 1..=13 {
+    word = "abcdefghilmno"[..length]
+    for slips in 1..=length {
+      is_few = slips <= slips_allowed(length)
+      expect are_close("z".repeat(slips) + word[slips..], word) == is_few
+      expect are_close(word[slips..], word) == is_few
+      expect are_close(word, word[slips..]) == is_few
+    }
+  }
+}
+
 fn plain_distance(from: [Char], to: [Char]) -> Int {
   if from.is_empty() or to.is_empty() { return from.size + to.size }
   if from[0] == to[0] { return plain_distance(from[1..], to[1..]) }

@@ -135,6 +135,12 @@ test "a near miss gets a question, and solves nothing" {
   expect session.guess("salite le scale") == confirms([1, 4], :almost_word(0), words: [1, 2])
 }
 
+test "a guess that's close to several things is asked about the first piece, or else word" {
+  var session = Session.new(stairs())
+  expect session.guess("scala pesca ala") == :question(:almost_piece(1))
+  expect session.guess("scala salite") == :question(:almost_word(0))
+}
+
 test "nobody is close to what they already have" {
   var session = Session.new(stairs())
   _ = session.guess("salire")
