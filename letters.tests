@@ -32,3 +32,32 @@ test "reading a text again changes nothing" (text: Text) {
 test "a space between two texts adds no letter and loses none" (left: Text, right: Text) {
   expect letters_of("{left} {right}") == letters_of(left) + letters_of(right)
 }
+
+// One of each kind of character, and what it's read as. A space stands for a division.
+table Sign     | typed: Str | read_as: Str {
+  small        | "a"        | "a"
+  capital      | "R"        | "r"
+  accented     | "È"        | "e"
+  digit        | "7"        | "7"
+  sharp_s      | "ß"        | "ss"
+  ligature     | "\u{fb01}" | "fi"
+  accent       | "\u{301}"  | ""
+  spacing_mark | "\u{903}"  | ""
+  keycap       | "\u{20e3}" | ""
+  soft_hyphen  | "\u{ad}"   | ""
+  space        | " "        | " "
+  newline      | "\n"       | " "
+  apostrophe   | "’"        | " "
+  emoji        | "🎣"       | " "
+}
+
+test "a text is read as its characters are, one by one" (signs: List<Sign>) {
+  typed = signs.map(sign => Text(sign.typed)).join("")
+  plain = signs.map(sign => Text(sign.read_as)).join("")
+  expect normalized(typed) == plain.words().list().join(" ")
+}
+
+test "nothing is cut from a long word or a long text" {
+  text = each("a", "a ").repeat(5_000) + "z"
+  expect normalized(text) == text
+}
