@@ -44,9 +44,11 @@ fn is_spelled(rebus: [Char], piece: Span, guess: Reading) -> Bool {
   claim if result { guess.has_in_a_row(rebus[piece.start..piece.end]) }
 
   for index, word in guess.parts {
+    // No earlier word begins the piece's own word, or the search would have stopped there.
     invariant every seen in 0..index { not guess.spells_from(seen, rebus[piece.start..piece.end]) }
 
     for start in word.start..word.end {
+      // If this one does, the search stops at its first letter.
       invariant start == word.start or not guess.spells_from(index, rebus[piece.start..piece.end])
 
       if not guess.letters[start..].starts_with(rebus[piece.start..piece.end]) { continue }

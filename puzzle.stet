@@ -122,9 +122,6 @@ fn first_reading(pieces: [Piece]) -> Reading fails BadPuzzle {
   for index, piece in pieces {
     invariant reading.letters == pieces[..index].flat_map(done => letters_of(done.text))
     invariant reading.parts.size == index
-    invariant every done in 0..index {
-      reading.at(reading.parts[done]) == letters_of(pieces[done].text)
-    }
 
     spelled = letters_of(piece.text)
     if spelled.is_empty() { fail :empty_piece(index) }

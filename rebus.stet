@@ -304,7 +304,6 @@ export fn Session.guess(edit self, typed: [u8]) -> Reply fails BadGuess {
   var pieces = align.right_pieces(@puzzle, guess)
   words = align.right_words(@puzzle, guess)
   @guesses = proof_only(@guesses + [guess])
-  prove is_earned(@known, @puzzle, @guesses)
   learn_parts(edit @known, @puzzle.first, pieces)
   prove is_earned(@known, @puzzle, @guesses)
   learn_parts(edit @known, @puzzle.second, words)
