@@ -1,0 +1,130 @@
+// The terms that a session's claims are written in. None of this is built.
+
+part of rebus
+
+spec fn keeps(before: [Bool], after: [Bool]) -> Bool {
+  before.size == after.size and every at in 0..before.size { after[at] or not before[at] }
+}
+
+// Whether each known letter of a picture was written, either along with the rest of that piece, or
+// in the whole word of the phrase that it belongs to.
+spec fn is_earned(known: [Bool], puzzle: Puzzle, guesses: [Reading]) -> Bool {
+  every piece, span in puzzle.first.parts {
+    every at in span.start..span.end {
+      if known[at] and puzzle.kinds[piece] is :pictured {
+        wrote_piece(guesses, puzzle.first.at(span)) or wrote_word_at(guesses, puzzle.second, at)
+      }
+    }
+  }
+}
+
+spec fn wrote_piece(guesses: [Reading], piece: [Char]) -> Bool {
+  any guess in guesses { guess.has_in_a_row(piece) }
+}
+
+spec fn wrote_word_at(guesses: [Reading], phrase: Reading, at: Int) -> Bool {
+  any word in phrase.parts {
+    word.start <= at < word.end and any guess in guesses { guess.has_part(phrase.at(word)) }
+  }
+}
+
+spec fn Session.knows(self, span: Span) -> Bool {
+  every at in span.start..span.end { @known[at] }
+}
+
+spec fn Session.is_new(self, hint: Hint) -> Bool {
+  every past, other in @puzzle.hints {
+    if @given[past] { other.piece != hint.piece or other.text != hint.text }
+  }
+}
+
+spec fn Session.could_help(self, hint: Int) -> Bool {
+  @is_new(@puzzle.hints[hint]) and not @knows(@puzzle.first.parts[@puzzle.hints[hint].piece])
+}
+
+// Whether `hint` comes no later than `rival`, given that they are equally gentle.
+spec fn Session.wins_tie(self, hint: Int, rival: Int) -> Bool {
+  (piece, other) = (@puzzle.hints[hint].piece, @puzzle.hints[rival].piece)
+  if piece != other and @last_near_miss is some(missed) and (missed == piece or missed == other) {
+    return missed == piece
+  }
+
+  lead = @letters_left(other) - @letters_left(piece)
+  lead > 0 or (lead == 0 and hint <= rival)
+}
+
+spec fn Session.wins_every_tie(self, hint: Int) -> Bool {
+  every rival in 0..@given.size {
+    if @could_help(rival) and @puzzle.hints[rival].strength == @puzzle.hints[hint].strength {
+      @wins_tie(hint, rival)
+    }
+  }
+}
+
+spec fn Session.letters_left(self, piece: Int) -> Int {
+  span = @puzzle.first.parts[piece]
+  @known[span.start..span.end].count(is_known => not is_known)
+}
+
+spec fn Session.is_true(self, right: Confirmation, guess: Reading) -> Bool {
+  are_solved = every piece in right.pieces {
+    piece < @puzzle.kinds.size
+      and @puzzle.kinds[piece] is :pictured
+      and @knows(@puzzle.first.parts[piece])
+  }
+
+  are_written = every word in right.words {
+    @puzzle.second.parts.get(word) is some(span)
+      and guess.has_part(@puzzle.second.at(span))
+      and @knows(span)
+  }
+
+  are_solved and are_written and align.is_rising(right.pieces) and align.is_rising(right.words)
+}
+
+spec fn question_in(reply: Reply) -> Question? {
+  match reply {
+    :confirmation(right) => right.next
+    :question(question) => question
+    :hint(_) | :answer(_) => none
+  }
+}
+
+// Whether this question may follow the guess. A near miss of a piece comes before one of a word.
+spec fn Session.is_worth_asking(self, question: Question, guess: Reading) -> Bool {
+  nears_a_piece = any piece in 0..@puzzle.first.parts.size {
+    @nearly_has(guess, @puzzle.first, piece)
+  }
+
+  nears_a_word = any word in 0..@puzzle.second.parts.size {
+    @nearly_has(guess, @puzzle.second, word)
+  }
+
+  match question {
+    :what_is(piece) => @is_first_unsolved(piece) and not nears_a_piece and not nears_a_word
+    :almost_piece(piece) => @nearly_has(guess, @puzzle.first, piece)
+    :almost_word(word) => @nearly_has(guess, @puzzle.second, word) and not nears_a_piece
+    :regroup => @has_every_piece()
+    :out_of_hints(_) => false
+  }
+}
+
+spec fn Session.nearly_has(self, guess: Reading, reading: Reading, part: Int) -> Bool {
+  reading.parts.get(part) is some(span)
+    and not @knows(span)
+    and near.comes_close(@puzzle, guess, reading.at(span))
+}
+
+spec fn Session.is_first_unsolved(self, piece: Int) -> Bool {
+  @puzzle.first.parts.get(piece) is some(span)
+    and not @knows(span)
+    and every earlier in 0..piece { @knows(@puzzle.first.parts[earlier]) }
+}
+
+spec fn Session.has_every_piece(self) -> Bool {
+  every span in @puzzle.first.parts { @knows(span) }
+}
+
+spec fn Session.is_its_answer(self, answer: Answer) -> Bool {
+  answer.phrase == @puzzle.phrase and @ending == answer.ending
+}
