@@ -4,6 +4,7 @@
 - **What is a "part"?** It's taken to be a pictured piece, so every hint is about one picture. There are no hints about the phrase as a whole, since those would concern solved pieces too. A solver who has every picture is asked to divide the letters afresh.
 - **Do gentler hints come first for each piece, or across the rebus?** Across the rebus, which gives both. A solver gets the gentle hints of every unsolved piece before any stronger one.
 - **Is a guess with the right letters and the wrong spaces the answer?** No, since dividing the letters is the puzzle. It solves every piece.
+- **What if an author lists a hint twice?** The rebus is accepted, and the hint is given once. Two hints are the same if they have the same piece and exactly the same text, and the gentler strength counts.
 
 ## Rules that must always hold
 1. **Same letters.** I'm only given a rebus whose two readings have exactly the same letters in order, ignoring spaces, punctuation and accents.
@@ -23,11 +24,10 @@ The examples are for "S ali re L esca LE", which is "Salire le scale".
 - It's also right if it stands in its place in an attempt at the whole rebus, as *ali* does in "salite le scale". An attempt has all the printed letters in order, and about half of its letters are in right pieces. A longer word in a piece's place, such as "pesca", isn't right.
 - A word of the phrase is confirmed if the guess has it whole. One that's also printed on the picture, such as "le", needs a right word beside it.
 - A piece is also solved once confirmed words cover all its letters, even from separate guesses.
-- A confirmation repeats what a guess has right even if it was known. A guess never gets a hint.
-- A word is a near miss if about one letter in three is wrong, unless it's right for something else. It gets a question, and solves nothing. Otherwise the question is about the first unsolved piece.
+- A confirmation repeats what a guess has right even if it was known. A piece that's solved only by the words that it lies across is listed just once, by the guess that completes it. Pieces and words are listed in the rebus's order. A guess never gets a hint.
+- A word is a near miss if about one letter in three is wrong, unless it's itself a piece or a word of the phrase. It gets a question, and solves nothing. Of several near misses, the question is about the first piece, or else the first word. With none, the question is about the first unsolved piece.
 - The answer has to be the phrase alone, in one guess. After the end, every guess and request gets the answer again.
 
 ## Choosing a hint
-- Between hints of equal strength, the piece of the latest near miss comes first, then the piece with the fewest unknown letters, and then the author's order.
-- Two hints are the same if they have the same piece and exactly the same text, whatever their strengths. Only the gentlest is given.
+- Between hints of equal strength, the piece of the latest near miss comes first, then the piece with the fewest unknown letters, and then the author's order. A near miss of a word of the phrase doesn't change that.
 - A hint may name its own piece, but only a guess solves one. The library makes up no hints of its own.

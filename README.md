@@ -48,18 +48,42 @@ Start from hosts/c/play.c, which makes most of these calls and handles every rep
 NOTES.md says how guesses are judged, and how hints are chosen.
 
 ## What's proved
-- A rebus is accepted only if its readings have the same letters in order, and no hint spells all of those letters in a row.
-- Every hint is one of the author's, is about a piece that isn't solved, and is given at most once.
+These hold for every rebus and every series of calls that return. They start from the letters and words that a text is read as, and end at the reply that's handed to C. The claims are beside the code, and terms.stet defines the words that a session's claims use.
+
+**The rebus**
+- It's accepted exactly when its readings have the same letters in order, it has a picture, every piece has a letter, and every hint is about a picture, isn't blank and doesn't spell all the phrase's letters in a row. A refusal names a real fault.
+- A session plays the author's own pieces, with their kinds, and the author's phrase and hints. The diagram has the length of each of that phrase's words.
+
+**Credit**
+- At the start, every picture is unsolved. A printed piece never is.
+- Until the session ends, writing a picture's word anywhere in a guess, as one whole word or several, solves that piece. A solved piece stays solved.
+- A picture is never solved before its letters are written: either one guess had them all in a row, or each of them belongs to a word of the phrase that some guess had whole. Which other guesses with those letters earn it is only tested, such as that "salire" has *ali* and "alibi" doesn't.
+
+**The reply to a guess**
+- Unless it's the answer, it confirms every piece that the guess solved, and none but solved pictures. It confirms exactly those words of the phrase that the guess has whole, with a right word beside any that's also printed. Their letters count as known from then on. Both lists are in order, with no repeats.
+- Its question is about a near miss of an unsolved piece if there's one, or else a near miss of a word with an unknown letter, or else the first unsolved piece. It asks for the letters to be divided afresh only when every piece is solved.
+- A word that's itself a piece or a word of the phrase is never a near miss. How near any other has to be is only tested.
+- A guess fails only if it isn't UTF-8, and then it changes nothing.
+
+**Hints**
+- Every hint is one of the author's, is about a picture that isn't solved, and is given at most once, even if it's listed twice. Only a request for help gets one.
 - No hint is given while a gentler one could help, so hints never get gentler as a session goes on. Until the session ends, a request for help gets a hint whenever one could help.
-- The reply is the answer exactly when the session is over. Only giving up ends it, or a guess with the phrase's letters and words, and such a guess always does.
-- Until then, writing a picture's word, as one word anywhere in a guess, solves that piece. A solved piece stays solved.
-- No index in the library's own code is out of range.
+- Between hints of equal strength, the piece of the latest near miss comes first, then the piece with the fewest unknown letters, and then the author's order.
+
+**The answer**
+- The reply is the answer exactly when the session is over. Only giving up ends it, or a guess with the letters and words of the author's phrase, and such a guess always does.
+- Every answer, from any call, has the author's phrase and says how the session ended, which never changes.
+
+No index in the library's own code is out of range.
 
 ## What's only tested
-- Turning text into letters and words, and comparing those words, which the proofs above rely on.
-- That a sound rebus is accepted, and the other reasons for refusing one.
-- The rest of judging a guess: that a piece isn't credited wrongly, what's inferred from the phrase's words or from a nearly right attempt, and which question is asked. Random games are refereed against the rules.
-- The choice between hints of equal strength.
-- The C callers, which run under AddressSanitizer in test/hosts.sh.
+- Turning text into letters and words, which all the proofs above rely on.
+- Which pieces a guess has right beyond their own words. Stretches of the rebus, and the placing of pieces in a nearly right attempt, are compared with full searches. What counts as an attempt, and as a longer word in a piece's place, has examples.
+- That a confirmation repeats a piece that was already solved.
+- How near a miss has to be, and that the first of several is asked about.
+- Which fault is named if a rebus has several, and the letter at which two readings are said to differ.
+- The C callers, which run under AddressSanitizer in test/hosts.sh, with several threads sharing a puzzle.
+
+Random games are also refereed against the rules, by code that shares nothing with the library. That an author's text is UTF-8 is checked at run time.
 
 Nothing can check what a hint means. One that gives the phrase away in other words, or talks about another piece, is the author's to catch.
