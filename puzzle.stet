@@ -114,6 +114,15 @@ spec fn is_picture(pieces: [Piece], index: Int) -> Bool {
 }
 
 fn first_reading(pieces: [Piece]) -> Reading fails BadPuzzle {
+  claim if succeeds {
+    result.letters == pieces.flat_map(piece => letters_of(piece.text))
+  }
+
+  claim if succeeds {
+    result.parts.size == pieces.size
+      and every index, piece in pieces { result.at(result.parts[index]) == letters_of(piece.text) }
+  }
+
   claim if fails {
     fails :empty_piece(index) and index < pieces.size and letters_of(pieces[index].text).is_empty()
   }
