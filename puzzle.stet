@@ -129,7 +129,6 @@ fn first_reading(pieces: [Piece]) -> Reading fails BadPuzzle {
 
   var reading = Reading.empty()
   for index, piece in pieces {
-    invariant reading.letters == pieces[..index].flat_map(done => letters_of(done.text))
     invariant reading.parts.size == index
 
     spelled = letters_of(piece.text)

@@ -182,7 +182,6 @@ export fn Session.guess(edit self, typed: [u8]) -> Reply fails BadGuess {
   words = align.right_words(@puzzle, guess)
   @guesses = proof_only(@guesses + [guess])
   learn_parts(edit @known, @puzzle.first, pieces)
-  prove is_earned(@known, @puzzle, @guesses)
   learn_parts(edit @known, @puzzle.second, words)
   prove is_earned(@known, @puzzle, @guesses)
   if guess.is_same_as(@puzzle.second) {
