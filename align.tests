@@ -63,6 +63,16 @@ test "a longer word in a piece's place isn't that piece" {
   expect right_in(stairs(), "S alibi re L esca LE") == [2, 4]
 }
 
+test "a wrong word for a picture isn't right for having a printed letter inside it" {
+  expect right_in(dragon(), "DR spillo V tavola N tè") == [5]
+  expect right_in(dragon(), each("DR ago V Olanda N tè", "drago V Olanda N tè")) == [1, 5]
+  expect right_in(dragon(), "DR ago V elefante N caffè") == [1]
+}
+
+test "two wrong words for pictures aren't right for having the right length together" {
+  expect right_in(rebus_of("CA sera re", "Case rare"), "CA blu tre") == []
+}
+
 test "a piece in its place counts for nothing if most of the guess is wrong" {
   expect right_in(dragon(), each("dolce mente", "lungo torrente")) == []
   expect right_in(stairs(), "sapere molto e male") == []
