@@ -1,3 +1,5 @@
+import ./samples { rebus_of }
+
 // With two letters, random pieces overlap and repeat a lot.
 type Letter = a | b
 
@@ -46,4 +48,34 @@ test "pieces are placed in order, as well as a full search could" (
   }
 
   expect total == best_by_search(rebus, guess, 0, 0)
+}
+
+fn text_of(word: [Letter]) -> Text { word.map(letter => Text(letter.name)).join("") }
+
+// A piece of a rebus, and the word that a solver writes for it if it's a picture.
+data Slot { is_printed: Bool, piece: Word, typed: Word }
+type Word = List<Letter> where 1 <= it.size <= 4
+
+fn Slot.text(self) -> Text {
+  if @is_printed { text_of(@piece).upper_ascii() } else { text_of(@piece) }
+}
+
+// Its phrase is a single word.
+fn puzzle_of(pieces: [Text]) -> Puzzle { rebus_of(pieces.join(" "), pieces.join("")) }
+
+test "a solver who writes a word for each piece has none that's inside a word" (slots: List<Slot>) {
+  var pieces: List<Text> = ["A", "b"], words: List<Text> = ["a", "b"]
+  for slot in slots.first_items(5) {
+    pieces.push(slot.text())
+    words.push(text_of(if slot.is_printed { slot.piece } else { slot.typed }))
+  }
+
+  var whole_words = Set<Text>()
+  for end in 1..=words.size {
+    for start in 0..end { whole_words.add(words[start..end].join("")) }
+  }
+
+  for piece in pieces_in_place(puzzle_of(pieces), Reading.of_words(words.join(" "))) {
+    expect whole_words.has(pieces[piece].lower_ascii())
+  }
 }
