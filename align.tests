@@ -61,6 +61,13 @@ test "a longer word in a piece's place isn't that piece" {
   expect right_in(stairs(), each("S ali re L pesca LE", "ali re pesca")) == [1, 2]
   expect right_in(stairs(), each("S ali regina L esca LE", "S ali mare L esca LE")) == [1, 4]
   expect right_in(stairs(), "S alibi re L esca LE") == [2, 4]
+  expect right_in(stairs(), "salire L pesca LE") == [1, 2]
+  expect right_in(stairs(), each("sali regina le scale", "sali mare le scale")) == [1, 4]
+}
+
+test "printed letters may stand alone in an attempt if they do in the phrase" {
+  expect right_in(rebus_of("IL pesce cane", "Il pescecane"), "il pesceluna") == [1]
+  expect right_in(rebus_of("re mare", "Remare"), "domare") == [1]
 }
 
 test "a wrong word for a picture isn't right for having a printed letter inside it" {

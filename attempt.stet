@@ -26,7 +26,12 @@ pub fn pieces_in_place(puzzle: Puzzle, guess: Reading) -> List<Size> {
 
   // This couldn't pass `is_attempt`, and leaving now keeps a huge guess from needing a huge table.
   if guess.letters.size > 3 * puzzle.first.letters.size { return [] }
-  placed = place(puzzle.first, guess.letters)
+
+  // A solver who writes out the first reading is naming pictures, so "tavola" isn't "ola". That
+  // can only be told from a try at the phrase if the phrase doesn't look the same.
+  if copies_print(puzzle, guess) and not copies_print(puzzle, puzzle.second) { return [] }
+
+  placed = place(puzzle.first, guess)
   if not is_attempt(puzzle, guess, placed) { return [] }
 
   var in_place = List<Size>()
@@ -47,6 +52,23 @@ pub fn pieces_in_place(puzzle: Puzzle, guess: Reading) -> List<Size> {
   in_place
 }
 
+// Whether this text has all the printed pieces in order, as whole words.
+fn copies_print(puzzle: Puzzle, text: Reading) -> Bool {
+  var rest = text.parts[..]
+  for piece, span in puzzle.first.parts {
+    if puzzle.kinds[piece] is :pictured { continue }
+    found = rest.first_where(word => {
+      text.letters[word.start..].starts_with(puzzle.first.at(span))
+        and text.is_break(word.start + span.size())
+    })
+
+    end = (found else return false).start + span.size()
+    rest = rest[rest.partition_point(word => word.start < end)..]
+  }
+
+  true
+}
+
 // An attempt has all the printed letters, and its pieces make up half of it and of the rebus, taken
 // together. In anything else, a short piece would too often turn up by chance.
 fn is_attempt(puzzle: Puzzle, guess: Reading, placed: [Placement]) -> Bool {
@@ -59,15 +81,15 @@ fn is_attempt(puzzle: Puzzle, guess: Reading, placed: [Placement]) -> Bool {
 }
 
 // Finds whole pieces in the guess, in order and without overlap, so that they're worth the most.
-fn place(rebus: Reading, guess: [Char]) -> List<Placement> {
-  claim every placement in result { placement.is_true_of(rebus, guess) }
+fn place(rebus: Reading, guess: Reading) -> List<Placement> {
+  claim every placement in result { placement.is_true_of(rebus, guess.letters) }
 
   // best[piece][at] is the most that the pieces from `piece` on are worth in guess[at..].
-  var best = List.filled(rebus.parts.size + 1, List.filled(guess.size + 1, 0))
+  var best = List.filled(rebus.parts.size + 1, List.filled(guess.letters.size + 1, 0))
   for piece, span in reverse rebus.parts {
-    invariant is_bounded(best, guess.size)
+    invariant is_bounded(best, guess.letters.size)
 
-    for at in reverse 0..guess.size {
+    for at in reverse 0..guess.letters.size {
       best[piece][at] = max(best[piece + 1][at], best[piece][at + 1])
       if worth_at(rebus, span, guess, at) is some(worth) {
         best[piece][at] = max(best[piece][at], worth + best[piece + 1][at + span.size()])
@@ -76,7 +98,7 @@ fn place(rebus: Reading, guess: [Char]) -> List<Placement> {
   }
 
   var placed = List<Placement>(), piece = 0, at = 0
-  while piece < rebus.parts.size and at < guess.size {
+  while piece < rebus.parts.size and at < guess.letters.size {
     span = rebus.parts[piece]
     end = at + span.size()
     if worth_at(rebus, span, guess, at) is some(worth)
@@ -93,20 +115,21 @@ fn place(rebus: Reading, guess: [Char]) -> List<Placement> {
   placed
 }
 
-// No letter is worth more than 3, so the scores can't overflow.
+// No letter is worth more than 5, so the scores can't overflow.
 spec fn is_bounded(best: [List<Int>], letters: Int) -> Bool {
   every row in best {
-    every at in 0..row.size { 0 <= row[at] <= 3 * (letters - at) }
+    every at in 0..row.size { 0 <= row[at] <= 5 * (letters - at) }
   }
 }
 
 // Scores a piece at one position in the guess, or returns none if its letters aren't there. It's
-// worth a little more at its true distance from either end, which settles where a repeated letter
-// belongs.
-fn worth_at(rebus: Reading, piece: Span, guess: [Char], at: Size) -> Int? {
-  require piece.end <= rebus.letters.size, at <= guess.size
+// worth more as a word of its own, and a little more at its true distance from either end. Those
+// settle where a repeated letter belongs.
+fn worth_at(rebus: Reading, piece: Span, guess: Reading, at: Size) -> Int? {
+  require piece.end <= rebus.letters.size, at <= guess.letters.size
 
-  if not guess[at..].starts_with(rebus.at(piece)) { return none }
-  is_in_step = at == piece.start or guess.size - at == rebus.letters.size - piece.start
-  2 * piece.size() + if is_in_step { 1 } else { 0 }
+  if not guess.letters[at..].starts_with(rebus.at(piece)) { return none }
+  is_in_step = at == piece.start or guess.letters.size - at == rebus.letters.size - piece.start
+  is_whole = guess.is_whole(Span { start: at, end: at + piece.size() })
+  2 * piece.size() + (if is_whole { 2 } else { 0 }) + (if is_in_step { 1 } else { 0 })
 }

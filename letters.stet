@@ -46,6 +46,15 @@ pub fn Reading.add_part(edit self, letters: [Char]) {
 // Returns the letters of the part at this position, if there's one.
 pub fn Reading.part(self, index: Int) -> [Char]? { @at(try @parts.get(index)) }
 
+// Whether a part starts at this letter, or the reading ends there.
+pub fn Reading.is_break(self, at: Int) -> Bool {
+  next = @parts.get(@parts.partition_point(span => span.start < at))
+  at == if next is some(span) { span.start } else { @letters.size }
+}
+
+// Whether this stretch is made of whole parts.
+pub fn Reading.is_whole(self, span: Span) -> Bool { @is_break(span.start) and @is_break(span.end) }
+
 pub fn Reading.has_part(self, wanted: [Char]) -> Bool {
   claim result == any span in @parts { @letters[span.start..span.end] == wanted }
   claim if result { @spells(wanted) }

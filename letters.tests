@@ -61,3 +61,10 @@ test "nothing is cut from a long word or a long text" {
   text = each("a", "a ").repeat(5_000) + "z"
   expect normalized(text) == text
 }
+
+test "the breaks are where words start and end" (signs: List<Sign>) {
+  reading = Reading.of_words("a" + signs.map(sign => Text(sign.typed)).join(""))
+  for at in -2..reading.letters.size + 3 {
+    expect reading.is_break(at) == reading.parts.any(word => word.start == at or word.end == at)
+  }
+}
