@@ -106,6 +106,11 @@ test "an attempt needs every printed letter" {
   expect right_in(stairs(), each("salite te scale", "salite le scala")) == []
 }
 
+test "a picture's letters in the wrong place don't stop a guess from being an attempt" {
+  expect right_in(stairs(), each("salite là le vette", "salite là le scala")) == [1]
+  expect right_in(dragon(), each("dragoviva nera", "dragovite nera")) == [1]
+}
+
 test "an attempt needs half of all the letters in its pieces" {
   // Its pieces have 11 of the rebus's 13 letters, and 11 of its own 31.
   expect right_in(stairs(), "salite le scale {"z".repeat(18)}") == [1, 4]
