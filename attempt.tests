@@ -87,7 +87,18 @@ test "a solver who writes a word for each piece has none that's inside a word" (
     for start in 0..end { whole_words.add(words[start..end].join("")) }
   }
 
-  for piece in pieces_in_place(puzzle_of(pieces), Reading.of_words(words.join(" "))) {
-    expect whole_words.has(pieces[piece].lower_ascii())
+  in_place = pieces_in_place(puzzle_of(pieces), Reading.of_words(words.join(" ")))
+  expect in_place.all(piece => whole_words.has(pieces[piece].lower_ascii()))
+}
+
+test "the printed pieces are all placed if the guess has them in order" (slots: List<Slot>) {
+  var pieces: List<Text> = ["ab"], typed = ""
+  for slot in slots.first_items(5) {
+    pieces.push(slot.text())
+    typed.add(text_of(if slot.is_printed { slot.piece } else { slot.typed }))
   }
+
+  puzzle = puzzle_of(pieces)
+  placed = place(puzzle.first, Reading.of_words(typed)).map(placement => placement.piece)
+  for piece, kind in puzzle.kinds { expect kind is :pictured or placed.has(piece) }
 }
