@@ -2,7 +2,7 @@
 // word, such as the wings in "salite le scale" for "S ali re L esca LE".
 
 import ./letters { Reading, Span }
-import ./puzzle { Puzzle }
+import ./puzzle { PieceKind, Puzzle }
 
 // A piece, and where its letters are in the guess.
 data Placement { piece: Size, in_rebus: Span, in_guess: Span }
@@ -31,7 +31,7 @@ pub fn pieces_in_place(puzzle: Puzzle, guess: Reading) -> List<Size> {
   // can only be told from a try at the phrase if the phrase doesn't look the same.
   if copies_print(puzzle, guess) and not copies_print(puzzle, puzzle.second) { return [] }
 
-  placed = place(puzzle.first, guess)
+  placed = place(puzzle, guess)
   if not is_attempt(puzzle, guess, placed) { return [] }
 
   var in_place = List<Size>()
@@ -80,29 +80,43 @@ fn is_attempt(puzzle: Puzzle, guess: Reading, placed: [Placement]) -> Bool {
   4 * shared_letters >= guess.letters.size + puzzle.first.letters.size
 }
 
-// Finds whole pieces in the guess, in order and without overlap, so that they're worth the most.
-fn place(rebus: Reading, guess: Reading) -> List<Placement> {
-  claim every placement in result { placement.is_true_of(rebus, guess.letters) }
+// How good some placements are. Printed pieces count before all else, since an attempt needs them.
+data Score { printed: Int, worth: Int }
 
-  // best[piece][at] is the most that the pieces from `piece` on are worth in guess[at..].
-  var best = List.filled(rebus.parts.size + 1, List.filled(guess.letters.size + 1, 0))
+Score is Ordered
+
+inline fn Score.plus(self, kind: PieceKind, worth: Int) -> Score {
+  Score { printed: @printed + if kind is :printed { 1 } else { 0 }, worth: @worth + worth }
+}
+
+// Finds whole pieces in the guess, in order and without overlap, so that they score the most.
+fn place(puzzle: Puzzle, guess: Reading) -> List<Placement> {
+  claim every placement in result { placement.is_true_of(puzzle.first, guess.letters) }
+
+  rebus = puzzle.first
+  size = guess.letters.size
+
+  // best[piece][at] is the most that the pieces from `piece` on score in the letters from `at` on.
+  var best =
+    List.filled(rebus.parts.size + 1, List.filled(size + 1, Score { printed: 0, worth: 0 }))
   for piece, span in reverse rebus.parts {
-    invariant is_bounded(best, guess.letters.size)
+    invariant is_bounded(best, size)
 
-    for at in reverse 0..guess.letters.size {
+    for at in reverse 0..size {
       best[piece][at] = max(best[piece + 1][at], best[piece][at + 1])
       if worth_at(rebus, span, guess, at) is some(worth) {
-        best[piece][at] = max(best[piece][at], worth + best[piece + 1][at + span.size()])
+        score = best[piece + 1][at + span.size()].plus(puzzle.kinds[piece], worth)
+        best[piece][at] = max(best[piece][at], score)
       }
     }
   }
 
   var placed = List<Placement>(), piece = 0, at = 0
-  while piece < rebus.parts.size and at < guess.letters.size {
+  while piece < rebus.parts.size and at < size {
     span = rebus.parts[piece]
     end = at + span.size()
     if worth_at(rebus, span, guess, at) is some(worth)
-        and best[piece][at] == worth + best[piece + 1][end] {
+        and best[piece][at] == best[piece + 1][end].plus(puzzle.kinds[piece], worth) {
       placed.push(Placement { piece, in_rebus: span, in_guess: Span { start: at, end } })
       (piece, at) = (piece + 1, end)
     } else if best[piece][at] == best[piece][at + 1] {
@@ -116,9 +130,11 @@ fn place(rebus: Reading, guess: Reading) -> List<Placement> {
 }
 
 // No letter is worth more than 5, so the scores can't overflow.
-spec fn is_bounded(best: [List<Int>], letters: Int) -> Bool {
+spec fn is_bounded(best: [List<Score>], letters: Int) -> Bool {
   every row in best {
-    every at in 0..row.size { 0 <= row[at] <= 5 * (letters - at) }
+    every at, score in row {
+      score.printed <= letters - at and score.worth <= 5 * (letters - at)
+    }
   }
 }
 

@@ -3,9 +3,18 @@ import ./samples { rebus_of }
 // With two letters, random pieces overlap and repeat a lot.
 type Letter = a | b
 
-fn chars_of(word: [Letter]) -> List<Char> {
-  word.map(letter => if letter is :a { 'a' } else { 'b' })
+fn text_of(word: [Letter]) -> Text { word.map(letter => Text(letter.name)).join("") }
+
+// A piece of a rebus, and the word that a solver writes for it if it's a picture.
+data Slot { is_printed: Bool, piece: Word, typed: Word }
+type Word = List<Letter> where 1 <= it.size <= 4
+
+fn Slot.text(self) -> Text {
+  if @is_printed { text_of(@piece).upper_ascii() } else { text_of(@piece) }
 }
+
+// Its phrase is a single word.
+fn puzzle_of(pieces: [Text]) -> Puzzle { rebus_of(pieces.join(" "), pieces.join("")) }
 
 // Two for each letter, two for being whole words, and one for being at the true distance from
 // either end.
@@ -24,24 +33,29 @@ fn plain_worth(rebus: Reading, piece: Span, guess: Reading, at: Size) -> Int? {
   worth
 }
 
-// Tries every way to place the pieces from `piece` on.
-fn best_by_search(rebus: Reading, guess: Reading, piece: Size, from: Size) -> Int {
-  span = rebus.parts.get(piece) else return 0
-  var best = best_by_search(rebus, guess, piece + 1, from)
+// Tries every way to place the pieces from `piece` on. Returns the most that can be printed ones,
+// and then the most that they can be worth.
+fn best_by_search(puzzle: Puzzle, guess: Reading, piece: Size, from: Size) -> (Int, Int) {
+  span = puzzle.first.parts.get(piece) else return (0, 0)
+  this_printed = if puzzle.kinds[piece] is :printed { 1 } else { 0 }
+  var best = best_by_search(puzzle, guess, piece + 1, from)
   for at in from..guess.letters.size {
-    worth = plain_worth(rebus, span, guess, at) else continue
-    best = max(best, worth + best_by_search(rebus, guess, piece + 1, at + span.size()))
+    this_worth = plain_worth(puzzle.first, span, guess, at) else continue
+    (printed, worth) = best_by_search(puzzle, guess, piece + 1, at + span.size())
+    best = max(best, (printed + this_printed, worth + this_worth))
   }
 
   best
 }
 
 test "pieces are placed in order, as well as a full search could" (
-  pieces: List<List<Letter>>,
+  slots: List<Slot>,
   typed: List<(Letter, Bool)>,
 ) {
-  var rebus = Reading.empty()
-  for piece in pieces.first_items(5) { rebus.add_part(chars_of(piece.first_items(3))) }
+  var pieces = slots.first_items(5).map(slot => slot.text())
+  if slots.first_items(5).all(slot => slot.is_printed) { pieces.push("a") }
+  puzzle = puzzle_of(pieces)
+
   var text = ""
   for (letter, ends_word) in typed.first_items(12) {
     text.add(letter.name)
@@ -50,30 +64,18 @@ test "pieces are placed in order, as well as a full search could" (
 
   guess = Reading.of_words(text)
 
-  var total = 0, next_piece = 0, next_letter = 0
-  for placement in place(rebus, guess) {
+  var printed = 0, worth = 0, next_piece = 0, next_letter = 0
+  for placement in place(puzzle, guess) {
     expect placement.piece >= next_piece and placement.in_guess.start >= next_letter
-    expect guess.at(placement.in_guess) == rebus.part(placement.piece)
-    total += plain_worth(rebus, placement.in_rebus, guess, placement.in_guess.start)
+    expect guess.at(placement.in_guess) == puzzle.first.part(placement.piece)
+    if puzzle.kinds[placement.piece] is :printed { printed += 1 }
+    worth += plain_worth(puzzle.first, placement.in_rebus, guess, placement.in_guess.start)
       else panic("absent")
     (next_piece, next_letter) = (placement.piece + 1, placement.in_guess.end)
   }
 
-  expect total == best_by_search(rebus, guess, 0, 0)
+  expect (printed, worth) == best_by_search(puzzle, guess, 0, 0)
 }
-
-fn text_of(word: [Letter]) -> Text { word.map(letter => Text(letter.name)).join("") }
-
-// A piece of a rebus, and the word that a solver writes for it if it's a picture.
-data Slot { is_printed: Bool, piece: Word, typed: Word }
-type Word = List<Letter> where 1 <= it.size <= 4
-
-fn Slot.text(self) -> Text {
-  if @is_printed { text_of(@piece).upper_ascii() } else { text_of(@piece) }
-}
-
-// Its phrase is a single word.
-fn puzzle_of(pieces: [Text]) -> Puzzle { rebus_of(pieces.join(" "), pieces.join("")) }
 
 test "a solver who writes a word for each piece has none that's inside a word" (slots: List<Slot>) {
   var pieces: List<Text> = ["A", "b"], words: List<Text> = ["a", "b"]
@@ -99,6 +101,6 @@ test "the printed pieces are all placed if the guess has them in order" (slots: 
   }
 
   puzzle = puzzle_of(pieces)
-  placed = place(puzzle.first, Reading.of_words(typed)).map(placement => placement.piece)
+  placed = place(puzzle, Reading.of_words(typed)).map(placement => placement.piece)
   for piece, kind in puzzle.kinds { expect kind is :pictured or placed.has(piece) }
 }
