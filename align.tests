@@ -101,6 +101,13 @@ test "a piece that's out of step is in place if a word starts or ends with it" {
   expect right_in(stairs(), "sapore poi le scale") == [2, 4]
 }
 
+test "other words around an attempt don't cost it a piece" {
+  opening = each("boh,", "forse", "sì,")
+  expect right_in(stairs(), "{opening} salite le scale, no?") == [1, 4]
+  expect right_in(stairs(), "sembra dire sapore le scale, no?") == [2, 4]
+  expect right_in(rebus_of("S ali re", "Salire"), each("salite", "salite, no?")) == [1]
+}
+
 test "an attempt needs every printed letter" {
   expect right_in(stairs(), "valite le scale") == [4]
   expect right_in(stairs(), each("salite te scale", "salite le scala")) == []
