@@ -104,3 +104,40 @@ test "the printed pieces are all placed if the guess has them in order" (slots: 
   placed = place(puzzle, Reading.of_words(typed)).map(placement => placement.piece)
   for piece, kind in puzzle.kinds { expect kind is :pictured or placed.has(piece) }
 }
+
+type Fate = printed | guessed_right | guessed_wrong
+
+// A word beside an attempt, which happens to have one of its pieces at its start or its end.
+data Stray { piece: u8, starts_with_it: Bool }
+
+fn strays_of(strays: [Stray], pieces: [Text]) -> Text {
+  words = strays.first_items(3).map(stray => {
+    piece = pieces[Int(stray.piece) % pieces.size]
+    if stray.starts_with_it { Text("{piece}x") } else { Text("x{piece}") }
+  })
+
+  words.join(" ")
+}
+
+test "an attempt has every picture that it got right, whatever words are around it" (
+  fates: [Fate; 6],
+  before: List<Stray>,
+  after: List<Stray>,
+) {
+  if not fates.has(:guessed_right) { return }
+
+  // No two pieces share a letter, and the attempt is one word.
+  var pieces = List<Text>(), kept = List<Text>(), right = List<Size>(), attempt = ""
+  for index, fate in fates {
+    piece = "abcdefghilmn"[2 * index..2 * index + 2]
+    pieces.push(if fate is :printed { piece.upper_ascii() } else { Text(piece) })
+    attempt.add(if fate is :guessed_wrong { "zz" } else { piece })
+    if fate is not :guessed_wrong { kept.push(piece) }
+    if fate is :guessed_right { right.push(index) }
+  }
+
+  guess = Reading.of_words("{strays_of(before, kept)} {attempt} {strays_of(after, kept)}")
+  pictures = pieces_in_place(puzzle_of(pieces), guess).filter(piece => fates[piece] is not :printed)
+  is_half_right = 4 * kept.join("").size >= guess.letters.size + attempt.size
+  expect pictures == if is_half_right { right } else { [] }
+}
