@@ -73,6 +73,7 @@ test "printed letters may stand alone in an attempt if they do in the phrase" {
 test "a wrong word for a picture isn't right for having a printed letter inside it" {
   expect right_in(dragon(), "DR spillo V tavola N tè") == [5]
   expect right_in(dragon(), each("DR ago V Olanda N tè", "drago V Olanda N tè")) == [1, 5]
+  expect right_in(dragon(), "drspillo V tavola ntè") == [5]
   expect right_in(dragon(), "DR ago V elefante N caffè") == [1]
 }
 

@@ -7,8 +7,13 @@ import ./puzzle { PieceKind, Puzzle }
 // A piece, and where its letters are in the guess.
 data Placement { piece: Size, in_rebus: Span, in_guess: Span }
 
-// How far the guess has run ahead of the rebus at this piece.
-fn Placement.shift(self) -> Int { @in_guess.start - @in_rebus.start }
+// Whether the piece could stand `shift` letters later in the guess than it does in the rebus. Its
+// letters may be in several places, but if it was found as a word of its own, that's where it is.
+inline fn Placement.fits(self, guess: Reading, shift: Int) -> Bool {
+  start = @in_rebus.start + shift
+  if guess.is_whole(@in_guess) { return start == @in_guess.start }
+  0 <= start <= guess.letters.size and guess.letters[start..].starts_with(guess.at(@in_guess))
+}
 
 spec fn Placement.is_true_of(self, rebus: Reading, guess: [Char]) -> Bool {
   @piece < rebus.parts.size
@@ -36,20 +41,33 @@ pub fn pieces_in_place(puzzle: Puzzle, guess: Reading) -> List<Size> {
 
   var in_place = List<Size>()
   for index, placement in placed {
-    shift_before = placed.get(index - 1).map(other => other.shift()) else 0
-    shift_after = placed.get(index + 1).map(other => other.shift())
-      else (guess.letters.size - puzzle.first.letters.size)
-
-    // Letters that are joined to a piece have to be just enough for its missing neighbors.
-    // Otherwise the solver may mean a longer word, such as "pesca" for "esca".
-    starts_cleanly = placement.shift() == shift_before
-      or guess.parts.any(word => word.start == placement.in_guess.start)
-    ends_cleanly = placement.shift() == shift_after
-      or guess.parts.any(word => word.end == placement.in_guess.end)
-    if starts_cleanly and ends_cleanly { in_place.push(placement.piece) }
+    if is_in_place(puzzle.first, guess, placed, index) { in_place.push(placement.piece) }
   }
 
   in_place
+}
+
+// Letters that are joined to a piece have to be just enough for its missing neighbors. Otherwise
+// the solver may mean a longer word, such as "pesca" for "esca". Every place that has its letters
+// is tried, since `place` can't tell the S of "forse" from that of "salite".
+fn is_in_place(rebus: Reading, guess: Reading, placed: [Placement], index: Size) -> Bool {
+  proved require index < placed.size,
+    every placement in placed { placement.in_guess.end <= guess.letters.size }
+
+  letters = guess.at(placed[index].in_guess)
+  for start in 0..guess.letters.size {
+    if not guess.letters[start..].starts_with(letters) { continue }
+    shift = start - placed[index].in_rebus.start
+    fits_before =
+      placed.get(index - 1).map(other => other.fits(guess, shift)) else guess.is_break(shift)
+    fits_after = placed.get(index + 1).map(other => other.fits(guess, shift))
+      else guess.is_break(rebus.letters.size + shift)
+    starts_cleanly = fits_before or guess.is_break(start)
+    ends_cleanly = fits_after or guess.is_break(start + letters.size)
+    if starts_cleanly and ends_cleanly { return true }
+  }
+
+  false
 }
 
 // Whether this text has all the printed pieces in order, as whole words.
