@@ -41,6 +41,10 @@ test "a hint has to say something about a picture" {
   expect stairs_with_second_hint(2, each("", " \u{a0}\n")) fails :blank_hint(1)
 }
 
+test "a hint of invisible characters is blank" {
+  expect stairs_with_second_hint(2, each("\u{200b}", "\u{feff} ")) fails :blank_hint(1)
+}
+
 test "a hint may name its piece, but not spell the whole answer" {
   expect stairs_with_second_hint(4, each("È un'esca", "Salire le scal...", "🎣")) succeeds
   spoiler =
