@@ -45,6 +45,29 @@ test "a hint of invisible characters is blank" {
   expect stairs_with_second_hint(2, each("\u{200b}", "\u{feff} ")) fails :blank_hint(1)
 }
 
+// One of each kind of character that leaves no mark.
+table Unseen      | typed: Str {
+  space           | " "
+  wide_space      | "\u{3000}"
+  tab             | "\t"
+  zero_byte       | "\u{0}"
+  next_line       | "\u{85}"
+  line_break      | "\u{2028}"
+  paragraph_break | "\u{2029}"
+  soft_hyphen     | "\u{ad}"
+  direction_mark  | "\u{200e}"
+  emoji_selector  | "\u{fe0f}"
+  filler          | "\u{3164}"
+}
+
+test "a hint is blank just when nothing in it can be seen" (unseen: List<Unseen>) {
+  padding = unseen.map(sign => Text(sign.typed)).join("")
+  expect stairs_with_second_hint(2, padding) fails :blank_hint(1)
+  for seen in ["è", "3", "?", "→", "👑"] {
+    expect stairs_with_second_hint(2, "{padding}{seen}{padding}") succeeds
+  }
+}
+
 test "a hint may name its piece, but not spell the whole answer" {
   expect stairs_with_second_hint(4, each("È un'esca", "Salire le scal...", "🎣")) succeeds
   spoiler =
