@@ -16,7 +16,7 @@
 ## Reading text
 - Case is ignored too. Digits count as letters.
 - Anything else divides words, including an apostrophe or a hyphen, so "l'amo" is two words. Invisible characters, such as a soft hyphen, are skipped.
-- A rebus is refused if it has no pictured piece, a piece with no letters, a blank hint, a hint that isn't about a pictured piece, or a hint that spells the whole answer.
+- A rebus is refused if it has no pictured piece, a piece with no letters, a hint with nothing visible in it, a hint that isn't about a pictured piece, or a hint that spells the whole answer.
 
 ## Judging a guess
 The examples are for "S ali re L esca LE", which is "Salire le scale".

@@ -77,7 +77,7 @@ These hold for every rebus and every series of calls that return. They start fro
 No index in the library's own code is out of range.
 
 ## What's only tested
-- Turning text into letters and words, which all the proofs above rely on.
+- Turning text into letters and words, which all the proofs above rely on, and telling whether a hint is blank.
 - Which pieces a guess has right beyond their own words. Stretches of the rebus, and the placing of pieces in a nearly right attempt, are compared with full searches. What counts as an attempt, and as a longer word in a piece's place, has examples.
 - That a confirmation repeats a piece that was already solved.
 - How near a miss has to be, and that the first of several is asked about.

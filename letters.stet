@@ -106,6 +106,14 @@ pub fn Reading.contains(self, wanted: [Char]) -> Bool {
 
 pub fn letters_of(text: Str) -> List<Char> { Reading.of_words(text).letters }
 
+// Whether a reader would see nothing in this text.
+pub fn is_invisible(text: Str) -> Bool {
+  text.chars.all(c => {
+    unicode.is_default_ignorable(c)
+      or unicode.category(c) is :space_separator | :line_separator | :paragraph_separator | :control
+  })
+}
+
 type Role = letter | ignored | divider
 
 // `c` comes from decomposed text, in which an accent is a character of its own.

@@ -1,7 +1,6 @@
 // A rebus as its author wrote it. Only a sound one can be built.
 
-import unicode
-import ./letters { Reading, letters_of }
+import ./letters { Reading, is_invisible, letters_of }
 
 // Whether a piece's letters are printed on the picture, or are a word for something that it shows.
 pub type PieceKind = printed | pictured
@@ -75,7 +74,7 @@ export fn Puzzle.new(pieces: [Piece], phrase: Str, hints: [Hint]) -> Puzzle fail
       and (every piece in pieces { not letters_of(piece.text).is_empty() })
       and every hint in hints {
         is_picture(pieces, hint.piece)
-          and not unicode.trim(hint.text).is_empty()
+          and not is_invisible(hint.text)
           and not Reading.of_words(hint.text).contains(letters_of(phrase))
       })
 
@@ -87,7 +86,7 @@ export fn Puzzle.new(pieces: [Piece], phrase: Str, hints: [Hint]) -> Puzzle fail
 
   claim if fails :empty_piece(index) { letters_of(pieces[index].text).is_empty() }
   claim if fails :hint_without_picture(index) { not is_picture(pieces, hints[index].piece) }
-  claim if fails :blank_hint(index) { unicode.trim(hints[index].text).is_empty() }
+  claim if fails :blank_hint(index) { is_invisible(hints[index].text) }
   claim if fails :hint_spells_answer(index) {
     Reading.of_words(hints[index].text).contains(letters_of(phrase))
   }
@@ -102,7 +101,7 @@ export fn Puzzle.new(pieces: [Piece], phrase: Str, hints: [Hint]) -> Puzzle fail
   kinds = pieces.map(piece => piece.kind)
   for index, hint in hints {
     if kinds.get(hint.piece) is not some(:pictured) { fail :hint_without_picture(index) }
-    if unicode.trim(hint.text).is_empty() { fail :blank_hint(index) }
+    if is_invisible(hint.text) { fail :blank_hint(index) }
     if Reading.of_words(hint.text).contains(second.letters) { fail :hint_spells_answer(index) }
   }
 
