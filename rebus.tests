@@ -152,6 +152,18 @@ test "one piece's word isn't a near miss for another" {
   expect session.guess("ala") == confirms([1], :what_is(4))
 }
 
+test "one word of a piece isn't a near miss for another piece" {
+  var session = Session.new(rebus_of("C ali CE di_vino AL pino", "Calice divino alpino"))
+  expect session.guess("vino") == :question(:almost_piece(3))
+  expect session.guess("di vino") == confirms([3], :what_is(1))
+}
+
+test "copying a printed piece of several words confirms nothing" {
+  var session = Session.new(rebus_of("pane E_S ala ME", "Pane e salame"))
+  expect session.guess(each("E", "E S ME")) == :question(:what_is(0))
+  expect session.guess("e salame") == confirms([2], :what_is(0), words: [1, 2])
+}
+
 test "a word of the phrase isn't a near miss for a piece, or for another word" {
   var near_a_piece = Session.new(rebus_of("treno TE", "Tre note"))
   expect near_a_piece.guess("tren") == :question(:almost_piece(0))

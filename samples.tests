@@ -2,7 +2,8 @@
 
 import ./puzzle { Hint, Piece, Puzzle }
 
-// Splits a first reading at its spaces. As is the custom, printed letters are in capitals.
+// Splits a first reading at its spaces. As is the custom, printed letters are in capitals. An
+// underscore divides the words of one piece.
 pub fn pieces_of(reading: Str) -> List<Piece> {
   reading.words().map(text => Piece {
     kind: if text == text.upper_ascii() { :printed } else { :pictured },
