@@ -164,6 +164,34 @@ test "copying a printed piece of several words confirms nothing" {
   expect session.guess("e salame") == confirms([2], :what_is(0), words: [1, 2])
 }
 
+// Each is a near miss of the others.
+type Rhyme = vino | pino | lino | tino | fino
+
+test "writing a piece, in however many words, tells nothing about the others" (
+  words: [Rhyme; 5],
+  is_printed: Bool,
+) {
+  names = words.map(word => Text(word.name))
+  count = each(1..=3)
+  piece = names[..count].join("_")
+  reading = "{if is_printed { piece.upper_ascii() } else { piece }} {names[count..].join(" ")}"
+  var session = Session.new(rebus_of(reading, names.join("")))
+  question = match session.guess(piece) {
+    :confirmation(right) => right.next
+    :question(question) => question
+    :hint(_) | :answer(_) => panic("the game should go on")
+  }
+
+  expect question is :what_is(_) | :regroup
+}
+
+test "a printed word alone is never confirmed" (words: [Rhyme; 3]) {
+  names = words[..each(1..=3)].map(word => Text(word.name))
+  reading = "{names.join("_").upper_ascii()} re"
+  var session = Session.new(rebus_of(reading, reading))
+  for name in names { expect session.guess(name) == :question(:what_is(1)) }
+}
+
 test "a word of the phrase isn't a near miss for a piece, or for another word" {
   var near_a_piece = Session.new(rebus_of("treno TE", "Tre note"))
   expect near_a_piece.guess("tren") == :question(:almost_piece(0))
