@@ -103,8 +103,10 @@ pub fn right_words(puzzle: Puzzle, guess: Reading) -> List<Size> {
 // been copied from the picture.
 pub spec fn has_word(puzzle: Puzzle, guess: Reading, word: Int) -> Bool {
   phrase = puzzle.second
+  wanted = phrase.at(phrase.parts[word])
   is_on_show = any piece, span in puzzle.first.parts {
-    puzzle.kinds[piece] is :printed and puzzle.first.at(span) == phrase.at(phrase.parts[word])
+    puzzle.kinds[piece] is :printed
+      and (puzzle.first.at(span) == wanted or puzzle.piece_words[piece].has_part(wanted))
   }
 
   any position in 0..guess.parts.size {
@@ -123,7 +125,8 @@ spec fn are_same(phrase: Reading, word: Int, guess: Reading, position: Int) -> B
 
 fn is_printed(puzzle: Puzzle, word: [Char]) -> Bool {
   for index, piece in puzzle.first.parts {
-    if puzzle.kinds[index] is :printed and puzzle.first.at(piece) == word { return true }
+    if puzzle.kinds[index] is :pictured { continue }
+    if puzzle.first.at(piece) == word or puzzle.piece_words[index].has_part(word) { return true }
   }
 
   false

@@ -10,6 +10,9 @@ pub fn comes_close(puzzle: Puzzle, guess: Reading, wanted: [Char]) -> Bool {
     is_close(guess.at(span), wanted)
       and (every piece in puzzle.first.parts { puzzle.first.at(piece) != guess.at(span) })
       and (every word in puzzle.second.parts { puzzle.second.at(word) != guess.at(span) })
+      and every piece, words in puzzle.piece_words {
+        if words.has_part(guess.at(span)) { puzzle.first.at(puzzle.first.parts[piece]) == wanted }
+      }
   }
 
   guess.parts.any(span => {
@@ -17,7 +20,19 @@ pub fn comes_close(puzzle: Puzzle, guess: Reading, wanted: [Char]) -> Bool {
     is_close(typed, wanted)
       and not puzzle.first.has_part(typed)
       and not puzzle.second.has_part(typed)
+      and not is_in_another_piece(puzzle, typed, wanted)
   })
+}
+
+// So "vino" is close to "di vino", but not to a "pino" in the same rebus.
+fn is_in_another_piece(puzzle: Puzzle, typed: [Char], wanted: [Char]) -> Bool {
+  for index, piece in puzzle.first.parts {
+    if puzzle.first.at(piece) != wanted and puzzle.piece_words[index].has_part(typed) {
+      return true
+    }
+  }
+
+  false
 }
 
 // About one letter in three may be wrong, missing or extra. Words of two letters are never close to

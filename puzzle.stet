@@ -37,12 +37,14 @@ pub type Puzzle {
   pub readonly kinds: List<PieceKind>,
   // Divided into pieces.
   pub readonly first: Reading,
+  // Each piece by itself, divided into its words.
+  pub readonly piece_words: List<Reading>,
   // Divided into the phrase's words.
   pub readonly second: Reading,
   pub readonly phrase: Text,
   pub readonly hints: List<Hint>,
 }
-  claim @kinds.size == @first.parts.size
+  claim @kinds.size == @first.parts.size and @piece_words.size == @first.parts.size
   // **Same letters.**
   claim @first.letters == @second.letters
   claim identical(@second, Reading.of_words(@phrase))
@@ -64,6 +66,12 @@ export fn Puzzle.new(pieces: [Piece], phrase: Str, hints: [Hint]) -> Puzzle fail
   claim if succeeds {
     result.kinds == pieces.map(piece => piece.kind) and every index, piece in pieces {
       result.first.at(result.first.parts[index]) == letters_of(piece.text)
+    }
+  }
+
+  claim if succeeds {
+    every index, piece in pieces {
+      identical(result.piece_words[index], Reading.of_words(piece.text))
     }
   }
 
@@ -105,7 +113,8 @@ export fn Puzzle.new(pieces: [Piece], phrase: Str, hints: [Hint]) -> Puzzle fail
     if Reading.of_words(hint.text).contains(second.letters) { fail :hint_spells_answer(index) }
   }
 
-  Puzzle { kinds, first, second, phrase, hints }
+  piece_words = pieces.map(piece => Reading.of_words(piece.text))
+  Puzzle { kinds, first, piece_words, second, phrase, hints }
 }
 
 spec fn is_picture(pieces: [Piece], index: Int) -> Bool {

@@ -158,7 +158,7 @@ test "one word of a piece isn't a near miss for another piece" {
   expect session.guess("di vino") == confirms([3], :what_is(1))
 }
 
-test "copying a printed piece of several words confirms nothing" {
+test "a word of a printed piece needs its neighbor, as a whole piece does" {
   var session = Session.new(rebus_of("pane E_S ala ME", "Pane e salame"))
   expect session.guess(each("E", "E S ME")) == :question(:what_is(0))
   expect session.guess("e salame") == confirms([2], :what_is(0), words: [1, 2])
