@@ -112,6 +112,12 @@ test "a piece is solved once the words that it lies across are found" {
   expect session.guess("case") == confirms([1], :regroup, words: [0])
 }
 
+test "a guess with all the words across a piece confirms it, even if it was solved" {
+  var session = Session.new(rebus_of("CA sera re", "Case rare"))
+  _ = session.guess(each("", "sera", "rare case"))
+  expect session.guess("rare case") == confirms([1, 2], :regroup, words: [0, 1])
+}
+
 test "a piece that words complete is listed in its place among the others" {
   var session = Session.new(rebus_of("CA sera re", "Case rare"))
   _ = session.guess("case")
