@@ -163,6 +163,16 @@ export fn Session.guess(edit self, typed: [u8]) -> Reply fails BadGuess {
     }
   }
 
+  // It names each picture that those words cover, even if that was solved before.
+  claim if succeeds and result is :confirmation(right) {
+    every piece, span in @puzzle.first.parts {
+      if @puzzle.kinds[piece] is :pictured
+          and every at in span.start..span.end { is_in_parts(at, @puzzle.second, right.words) } {
+        right.pieces.has(piece)
+      }
+    }
+  }
+
   // Its question is about something that's still hidden, and the latest near miss is remembered.
   claim if succeeds and @ending is none and typed.utf8() is some(text) {
     question_in(result) is some(question)
@@ -310,9 +320,7 @@ fn learn_parts(edit known: [Bool], reading: Reading, parts: [Size]) {
   }
 
   claim every at in 0..known.size {
-    if known[at] and not (old known)[at] {
-      any part in parts { reading.parts[part].start <= at < reading.parts[part].end }
-    }
+    if known[at] and not (old known)[at] { is_in_parts(at, reading, parts) }
   }
 
   for part in parts { learn(edit known, reading.parts[part]) }

@@ -28,6 +28,11 @@ spec fn wrote_word_at(guesses: [Reading], phrase: Reading, at: Int) -> Bool {
   }
 }
 
+// Whether a letter is in one of these parts of the reading.
+spec fn is_in_parts(at: Int, reading: Reading, parts: [Size]) -> Bool {
+  any part in parts { reading.parts[part].start <= at < reading.parts[part].end }
+}
+
 spec fn Session.knows(self, span: Span) -> Bool {
   every at in span.start..span.end { @known[at] }
 }
