@@ -25,7 +25,7 @@ The examples are for "S ali re L esca LE", which is "Salire le scale".
 - A guess with every printed piece as a word of its own, such as "S a mare L esca LE", is taken as the first reading, where a piece inside a wrong word is never right. That doesn't apply if the phrase itself has all those words, or nothing is printed.
 - A word of the phrase is confirmed if the guess has it whole. One that's also a printed piece, such as "le", or a word of one, needs a right word beside it.
 - A piece is also solved once confirmed words cover all its letters, even from separate guesses.
-- A confirmation repeats what a guess has right even if it was known. A piece that's solved only by the words that it lies across is listed just once, by the guess that completes it. Pieces and words are listed in the rebus's order. A guess never gets a hint.
+- A confirmation repeats what a guess has right even if it was known. A piece that lies across words is listed by the guess that completes it, and by any later one that has all those words. Pieces and words are listed in the rebus's order. A guess never gets a hint.
 - A word is a near miss if about one letter in three is wrong, unless it's itself a piece, one of another piece's words or a word of the phrase. It gets a question, and solves nothing. Of several near misses, the question is about the first piece, or else the first word. With none, the question is about the first unsolved piece.
 - The answer has to be the phrase alone, in one guess. After the end, every guess and request gets the answer again.
 

@@ -199,8 +199,10 @@ export fn Session.guess(edit self, typed: [u8]) -> Reply fails BadGuess {
     return @answer(:found)
   }
 
-  // A piece that lies across several words is solved by the last of them to be found.
+  // A piece that lies across several words is solved by the last of them to be found, and is
+  // confirmed again by any guess that has them all.
   @add_solved(edit pieces, unsolved_before)
+  @add_solved(edit pieces, pictures_within(@puzzle, words))
 
   next = @next_question(guess)
   if next is :almost_piece(piece) { @last_near_miss = piece }
@@ -309,6 +311,26 @@ fn Session.add_solved(self, edit pieces: List<Size>, candidates: [Size]) {
   }
 
   pieces.sort()
+}
+
+// Returns the pictured pieces whose letters are all in these words of the phrase.
+fn pictures_within(puzzle: Puzzle, words: [Size]) -> List<Size> {
+  proved require every word in words { word < puzzle.second.parts.size }
+  claim every piece in result { piece < puzzle.first.parts.size }
+  claim every piece, span in puzzle.first.parts {
+    result.has(piece)
+      == (puzzle.kinds[piece] is :pictured
+        and every at in span.start..span.end { is_in_parts(at, puzzle.second, words) })
+  }
+
+  var covered = List.filled(puzzle.second.letters.size, false), pictures = List<Size>()
+  learn_parts(edit covered, puzzle.second, words)
+  for piece, span in puzzle.first.parts {
+    if puzzle.kinds[piece] is :printed { continue }
+    if covered[span.start..span.end].all(is_covered => is_covered) { pictures.push(piece) }
+  }
+
+  pictures
 }
 
 fn learn_parts(edit known: [Bool], reading: Reading, parts: [Size]) {
