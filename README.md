@@ -60,7 +60,7 @@ These hold for every rebus and every series of calls that return. They start fro
 - A picture is never solved before its letters are written: either one guess had them all in a row, or each of them belongs to a word of the phrase that some guess had whole. Which other guesses with those letters earn it is only tested, such as that "salire" has *ali* and "alibi" doesn't.
 
 **The reply to a guess**
-- Unless it's the answer, it confirms every piece that the guess solved, every picture that its confirmed words cover, and none but solved pictures. It confirms exactly those words of the phrase that the guess has whole, with a right word beside any that's also printed. Their letters count as known from then on. Both lists are in order, with no repeats.
+- Unless it's the answer, it confirms every piece that the guess solved, every picture that its confirmed words cover, and none but solved pictures. It confirms exactly those words of the phrase that the guess has whole, with a right word beside any that's also printed. Their letters count as known from then on, and no letter becomes known unless its piece or its word is confirmed. Both lists are in order, with no repeats.
 - Its question is about a near miss of an unsolved piece if there's one, or else a near miss of a word with an unknown letter, or else the first unsolved piece. It asks for the letters to be divided afresh only when every piece is solved.
 - A word that's itself a piece, one of another piece's words or a word of the phrase is never a near miss. How near any other has to be is only tested.
 - A guess fails only if it isn't UTF-8, and then it changes nothing.

@@ -173,6 +173,17 @@ export fn Session.guess(edit self, typed: [u8]) -> Reply fails BadGuess {
     }
   }
 
+  // **Fair credit.** A letter only becomes known if the reply confirms its piece or its word.
+  claim if succeeds and @ending is none {
+    every at in 0..@known.size {
+      if @known[at] and not (old @known)[at] {
+        result is :confirmation(right)
+          and (is_in_parts(at, @puzzle.first, right.pieces)
+            or is_in_parts(at, @puzzle.second, right.words))
+      }
+    }
+  }
+
   // Its question is about something that's still hidden, and the latest near miss is remembered.
   claim if succeeds and @ending is none and typed.utf8() is some(text) {
     question_in(result) is some(question)

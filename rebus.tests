@@ -112,6 +112,13 @@ test "a piece is solved once the words that it lies across are found" {
   expect session.guess("case") == confirms([1], :regroup, words: [0])
 }
 
+test "a word that wasn't confirmed doesn't help to solve a piece" {
+  var session = Session.new(stairs())
+  expect session.guess("le") == :question(:what_is(1))
+  expect session.guess("scale") == confirms([], :what_is(1), words: [2])
+  expect session.unsolved() == [1, 2, 4]
+}
+
 test "a guess with all the words across a piece confirms it, even if it was solved" {
   var session = Session.new(rebus_of("CA sera re", "Case rare"))
   _ = session.guess(each("", "sera", "rare case"))
