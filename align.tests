@@ -70,6 +70,10 @@ test "printed letters may stand alone in an attempt if they do in the phrase" {
   expect right_in(rebus_of("re mare", "Remare"), "domare") == [1]
 }
 
+test "printed letters that stand alone out of order don't make a first reading" {
+  expect right_in(stairs(), "salite le scale, l'ho letto da S") == [1, 4]
+}
+
 test "a wrong word for a picture isn't right for having a printed letter inside it" {
   expect right_in(dragon(), "DR spillo V tavola N tè") == [5]
   expect right_in(dragon(), each("DR ago V Olanda N tè", "drago V Olanda N tè")) == [1, 5]
