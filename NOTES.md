@@ -4,7 +4,11 @@
 - **What is a "part"?** It's taken to be a pictured piece, so every hint is about one picture. There are no hints about the phrase as a whole, since those would concern solved pieces too. A solver who has every picture is asked to divide the letters afresh.
 - **Do gentler hints come first for each piece, or across the rebus?** Across the rebus, which gives both. A solver gets the gentle hints of every unsolved piece before any stronger one.
 - **Is a guess with the right letters and the wrong spaces the answer?** No, since dividing the letters is the puzzle. It solves every piece.
-- **What if an author lists a hint twice?** The rebus is accepted, and the hint is given once. Two hints are the same if they have the same piece and exactly the same text, and the gentler strength counts.
+- **What if an author lists a hint twice?** The rebus is accepted, and the hint is given once. Two hints are the same if they have the same piece and exactly the same text, and the gentler strength counts. So two that only look the same, through a trailing space or another encoding of "è", are both given. They could be compared as they look, or the rebus refused.
+- **Should copying the printed letters ever earn anything?** It does in two cases. A printed "TE" solves a pictured "tè", and two printed words that are neighbors in the phrase, such as "E LA", confirm each other. Ruling those out would also deny a solver who meant them.
+- **When does a hint spell the answer?** When it has all the phrase's letters in a row, however they're divided. That refuses an innocent "Che cosa li fa volare?" for the short phrase "Sali", and accepts "Salire (6) le (2) scale (5)". Counting only whole words would accept the first, but also "risalire le scale".
+- **Should an author's text that isn't UTF-8 be an ordinary refusal?** It stops the call, which aborts a server that doesn't use `rebus_TRY`. Refusing it would mean that the C interface takes pieces, hints and the phrase as bytes.
+- **Does the phrase have to be divided differently from the pieces?** It isn't checked. If they're divided alike, writing out the first reading finds the answer.
 
 ## Rules that must always hold
 1. **Same letters.** I'm only given a rebus whose two readings have exactly the same letters in order, ignoring spaces, punctuation and accents.

@@ -43,7 +43,7 @@ Start from hosts/c/play.c, which makes most of these calls and handles every rep
 - Threads may share a puzzle. Use a session from one thread at a time.
 - A guess that isn't UTF-8 is an ordinary failure. An author's text that isn't stops the call, so put `rebus_Puzzle_new` inside `rebus_TRY`, as play.c does.
 - The same calls always get the same replies, so to restore a session, replay them.
-- There are no size limits. With the sample rebus, a guess takes a few microseconds, and one of a megabyte takes up to a quarter of a second and 90 MB. So limit the length of a line in the server, and the rate of guesses too, since a list of every noun would solve the pictures.
+- There are no size limits. With the sample rebus, a guess takes a few microseconds, and one of a megabyte takes up to a quarter of a second and 90 MB. So limit the length of a line in the server, and the rate of guesses too, since a list of every noun would solve the pictures. A guess's work also grows with the square of the rebus's length, to 120 MB for one of 2,000 pieces.
 
 NOTES.md says how guesses are judged, and how hints are chosen.
 
@@ -78,7 +78,7 @@ No index in the library's own code is out of range.
 
 ## What's only tested
 - Turning text into letters and words, which all the proofs above rely on, and telling whether a hint is blank.
-- Which pieces a guess has right beyond their own words. Stretches of the rebus, and the placing of pieces in a nearly right attempt, are compared with full searches. What counts as an attempt, and as a longer word in a piece's place, has examples.
+- Which pieces a guess has right beyond their own words. Stretches of the rebus, and the placing of pieces in a nearly right attempt, are compared with full searches. What counts as an attempt, and as a longer word in a piece's place, is tried on examples, on random first readings, and on random attempts with other words around them.
 - That a confirmation repeats a solved piece that the guess spells, and no piece that the guess has nothing to do with.
 - How near a miss has to be, and that the first of several is asked about.
 - Which fault is named if a rebus has several, and the letter at which two readings are said to differ.

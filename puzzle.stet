@@ -54,7 +54,8 @@ pub type Puzzle {
   // **No spoiler.**
   claim every hint in @hints { not Reading.of_words(hint.text).contains(@second.letters) }
 
-// Checks a rebus. `pieces` is its first reading, and `phrase` is its answer.
+// Checks a rebus. `pieces` is its first reading, and `phrase` is its answer. A text that isn't
+// UTF-8 stops the call, so from C, make it inside rebus_TRY.
 export fn Puzzle.new(pieces: [Piece], phrase: Str, hints: [Hint]) -> Puzzle fails BadPuzzle {
   // **Same letters.** A rebus is accepted only if its readings agree.
   spec readings_agree = pieces.flat_map(piece => letters_of(piece.text)) == letters_of(phrase)
