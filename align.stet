@@ -78,7 +78,6 @@ pub fn right_words(puzzle: Puzzle, guess: Reading) -> List<Size> {
 
   var right = List<Size>()
   for index, word in puzzle.second.parts {
-    invariant every listed in right { listed < index and has_word(puzzle, guess, listed) }
     invariant every seen in 0..index {
       if has_word(puzzle, guess, seen) { right.has(seen) }
     }

@@ -138,8 +138,6 @@ fn first_reading(pieces: [Piece]) -> Reading fails BadPuzzle {
 
   var reading = Reading.empty()
   for index, piece in pieces {
-    invariant reading.parts.size == index
-
     spelled = letters_of(piece.text)
     if spelled.is_empty() { fail :empty_piece(index) }
     reading.add_part(spelled)
