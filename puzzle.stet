@@ -31,6 +31,12 @@ pub type BadPuzzle =
   | blank_hint(Size)
   // This hint spells out the whole answer, in one reading or the other.
   | hint_spells_answer(Size)
+  // This piece's text isn't UTF-8.
+  | piece_not_utf8(Size)
+  // The phrase isn't UTF-8.
+  | phrase_not_utf8
+  // This hint's text isn't UTF-8.
+  | hint_not_utf8(Size)
 
 // A checked rebus. It never changes, so any number of threads can start sessions from one.
 pub type Puzzle {

@@ -101,6 +101,15 @@ static _Noreturn void refuse(rebus_BadPuzzle problem) {
   case rebus_BadPuzzle_hint_spells_answer:
     fprintf(stderr, "play: hint %" PRId64 " spells the answer\n", problem.hint_spells_answer + 1);
     break;
+  case rebus_BadPuzzle_piece_not_utf8:
+    fprintf(stderr, "play: piece %" PRId64 " isn't UTF-8\n", problem.piece_not_utf8 + 1);
+    break;
+  case rebus_BadPuzzle_phrase_not_utf8:
+    fprintf(stderr, "play: the phrase isn't UTF-8\n");
+    break;
+  case rebus_BadPuzzle_hint_not_utf8:
+    fprintf(stderr, "play: hint %" PRId64 " isn't UTF-8\n", problem.hint_not_utf8 + 1);
+    break;
   }
   exit(1);
 }

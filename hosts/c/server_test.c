@@ -76,6 +76,34 @@ static void a_session_and_its_reply_outlive_their_sources(void) {
   rebus_drop_Reply(&reply);
 }
 
+static void a_hint_in_latin_1_is_refused_and_other_sessions_go_on(void) {
+  rebus_Puzzle puzzle = dragon();
+  rebus_Session session;
+  rebus_Session_new(&puzzle, &session);
+  expect_guess(&session, "ago", rebus_Reply_confirmation);
+
+  const rebus_Piece stairs[] = {
+      {.kind = rebus_PieceKind_printed, .text = TEXT("S")},     {.kind = rebus_PieceKind_pictured, .text = TEXT("ali")},
+      {.kind = rebus_PieceKind_pictured, .text = TEXT("re")},   {.kind = rebus_PieceKind_printed, .text = TEXT("L")},
+      {.kind = rebus_PieceKind_pictured, .text = TEXT("esca")}, {.kind = rebus_PieceKind_printed, .text = TEXT("LE")},
+  };
+  const rebus_Hint stairs_hints[] = {
+      {.piece = 1, .strength = 1, .text = TEXT("Servono per volare.")},
+      {.piece = 2, .strength = 1, .text = TEXT("\xc8 il marito della regina.")},
+  };
+  rebus_PuzzleOrBadPuzzle made = rebus_Puzzle_new((rebus_PieceSlice){stairs, 6}, (rebus_Str)TEXT("Salire le scale"),
+                                                  (rebus_HintSlice){stairs_hints, 2});
+  EXPECT(made.kind == rebus_PuzzleOrBadPuzzle_failed);
+  EXPECT(made.failed.kind == rebus_BadPuzzle_hint_not_utf8 && made.failed.hint_not_utf8 == 1);
+
+  rebus_Reply reply = rebus_Session_help(&session);
+  EXPECT(reply.kind == rebus_Reply_hint && reply.hint.piece == 3);
+  expect_guess(&session, "drago volante", rebus_Reply_answer);
+  rebus_drop_Reply(&reply);
+  rebus_drop_Session(&session);
+  rebus_drop_Puzzle(&puzzle);
+}
+
 // Sends about 4 MB of `filler`, followed by one right word.
 static void a_huge_guess_is_read_to_its_end(const char *filler) {
   size_t size = strlen(filler), copies = (4 << 20) / size;
@@ -100,6 +128,7 @@ static void a_huge_guess_is_read_to_its_end(const char *filler) {
 int main(void) {
   solvers_share_a_puzzle();
   a_session_and_its_reply_outlive_their_sources();
+  a_hint_in_latin_1_is_refused_and_other_sessions_go_on();
   a_huge_guess_is_read_to_its_end("a ");
   a_huge_guess_is_read_to_its_end("ago");
   a_huge_guess_is_read_to_its_end("pagoda ");
