@@ -104,6 +104,40 @@ static void a_hint_in_latin_1_is_refused_and_other_sessions_go_on(void) {
   rebus_drop_Puzzle(&puzzle);
 }
 
+// Ends each set of a rebus's six texts with `bad`. They're numbered in the order of blame.
+static void the_first_text_that_isnt_utf8_is_named(const char *bad) {
+  const char *good[] = {"S", "ali", "Sali", "Volano.", "Sono due.", "Hanno le piume."};
+  for (int spoiled = 1; spoiled < 1 << 6; spoiled++) {
+    char texts[6][32];
+    size_t sizes[6];
+    for (int i = 0; i < 6; i++) sizes[i] = (size_t)sprintf(texts[i], "%s%s", good[i], spoiled >> i & 1 ? bad : "");
+    rebus_Piece its_pieces[2];
+    rebus_Hint its_hints[3];
+    for (int i = 0; i < 2; i++) {
+      rebus_PieceKind kind = i ? rebus_PieceKind_pictured : rebus_PieceKind_printed;
+      its_pieces[i] = (rebus_Piece){.kind = kind, .text = {(void *)texts[i], sizes[i], 0}};
+    }
+    for (int i = 0; i < 3; i++) its_hints[i] = (rebus_Hint){.piece = 1, .text = {(void *)texts[3 + i], sizes[3 + i], 0}};
+
+    rebus_PuzzleOrBadPuzzle made = rebus_Puzzle_new(
+        (rebus_PieceSlice){its_pieces, 2}, (rebus_Str){(void *)texts[2], sizes[2]}, (rebus_HintSlice){its_hints, 3});
+    EXPECT(made.kind == rebus_PuzzleOrBadPuzzle_failed);
+    rebus_BadPuzzle problem = made.failed;
+    int first = __builtin_ctz(spoiled);
+    if (first < 2) EXPECT(problem.kind == rebus_BadPuzzle_piece_not_utf8 && problem.piece_not_utf8 == first);
+    if (first == 2) EXPECT(problem.kind == rebus_BadPuzzle_phrase_not_utf8);
+    if (first > 2) EXPECT(problem.kind == rebus_BadPuzzle_hint_not_utf8 && problem.hint_not_utf8 == first - 3);
+  }
+}
+
+static void no_kind_of_bad_encoding_stops_the_server(void) {
+  for (int byte = 0x80; byte <= 0xff; byte++) the_first_text_that_isnt_utf8_is_named((char[]){(char)byte, 0});
+  the_first_text_that_isnt_utf8_is_named("\xe2\x80");          // Cut short.
+  the_first_text_that_isnt_utf8_is_named("\xc0\xa0");          // Longer than it need be.
+  the_first_text_that_isnt_utf8_is_named("\xed\xa0\x80");      // A surrogate.
+  the_first_text_that_isnt_utf8_is_named("\xf4\x90\x80\x80");  // Past the last character.
+}
+
 // Sends about 4 MB of `filler`, followed by one right word.
 static void a_huge_guess_is_read_to_its_end(const char *filler) {
   size_t size = strlen(filler), copies = (4 << 20) / size;
@@ -128,6 +162,7 @@ static void a_huge_guess_is_read_to_its_end(const char *filler) {
 int main(void) {
   solvers_share_a_puzzle();
   a_session_and_its_reply_outlive_their_sources();
+  no_kind_of_bad_encoding_stops_the_server();
   a_hint_in_latin_1_is_refused_and_other_sessions_go_on();
   a_huge_guess_is_read_to_its_end("a ");
   a_huge_guess_is_read_to_its_end("ago");
