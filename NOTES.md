@@ -7,7 +7,6 @@
 - **What if an author lists a hint twice?** The rebus is accepted, and the hint is given once. Two hints are the same if they have the same piece and exactly the same text, and the gentler strength counts. So two that only look the same, through a trailing space or another encoding of "è", are both given. They could be compared as they look, or the rebus refused.
 - **Should copying the printed letters ever earn anything?** It does in two cases. A printed "TE" solves a pictured "tè", and two printed words that are neighbors in the phrase, such as "E LA", confirm each other. Ruling those out would also deny a solver who meant them.
 - **When does a hint spell the answer?** When it has all the phrase's letters in a row, however they're divided. That refuses an innocent "Che cosa li fa volare?" for the short phrase "Sali", and accepts "Salire (6) le (2) scale (5)". Counting only whole words would accept the first, but also "risalire le scale".
-- **Should an author's text that isn't UTF-8 be an ordinary refusal?** It stops the call, which aborts a server that doesn't use `rebus_TRY`. Refusing it would mean that the C interface takes pieces, hints and the phrase as bytes.
 - **Does the phrase have to be divided differently from the pieces?** It isn't checked. If they're divided alike, writing out the first reading finds the answer.
 
 ## Rules that must always hold
@@ -16,10 +15,14 @@
 3. **Gentle first.** I never get a hint while a gentler one could help me, and I'm never refused one while any could.
 4. **No spoiler.** I see the full answer only when I've found it or given up.
 5. **Fair credit.** A piece counts as solved when I've written its word, and never before I've written its letters. It then stays solved.
+6. **No fatal text.** Whatever bytes an author's texts hold, I get a rebus or a refusal that names a real fault, and my server goes on.
 
 ## Reading text
 - Case is ignored too. Digits count as letters.
 - Anything else divides words, including an apostrophe or a hyphen, so "l'amo" is two words. Invisible characters, such as a soft hyphen, are skipped.
+
+## Checking a rebus
+- A text that isn't UTF-8 is named before any other fault. Of several, it's the first: pieces in order, then the phrase, then hints in order.
 - A rebus is refused if it has no pictured piece, a piece with no letters, a hint with nothing visible in it, a hint that isn't about a pictured piece, or a hint that spells the whole answer.
 
 ## Judging a guess

@@ -41,7 +41,7 @@ Start from hosts/c/play.c, which makes most of these calls and handles every rep
 - Replies name pieces and words by position, from 0, so the server words them in its own language. Printed pieces are counted too.
 - Free each puzzle, session, reply and list with its `rebus_drop_` function. Text from the library has no zero byte after it.
 - Threads may share a puzzle. Use a session from one thread at a time.
-- A guess that isn't UTF-8 is an ordinary failure. An author's text that isn't stops the call, so put `rebus_Puzzle_new` inside `rebus_TRY`, as play.c does.
+- Every text goes in as bytes, and one that isn't UTF-8 is an ordinary failure. If it's an author's, the refusal names the piece, the phrase or the hint.
 - The same calls always get the same replies, so to restore a session, replay them.
 - There are no size limits. With the sample rebus, a guess takes a few microseconds, and one of a megabyte takes up to a quarter of a second and 90 MB. So limit the length of a line in the server, and the rate of guesses too, since a list of every noun would solve the pictures. A guess's work also grows with the square of the rebus's length, to 120 MB for one of 2,000 pieces.
 
@@ -51,7 +51,8 @@ NOTES.md says how guesses are judged, and how hints are chosen.
 These hold for every rebus and every series of calls that return. They start from the letters and words that a text is read as, and end at the reply that's handed to C. The claims are beside the code, and terms.stet defines the words that a session's claims use.
 
 **The rebus**
-- It's accepted exactly when its readings have the same letters in order, it has a picture, every piece has a letter, and every hint is about a picture, isn't blank and doesn't spell all the phrase's letters in a row. A refusal names a real fault.
+- If any of its texts isn't UTF-8, it's refused for the first of them, before any other fault.
+- Otherwise it's accepted exactly when its readings have the same letters in order, it has a picture, every piece has a letter, and every hint is about a picture, isn't blank and doesn't spell all the phrase's letters in a row. A refusal names a real fault.
 - A session plays the author's own pieces, with their kinds, and the author's phrase and hints. The diagram has the length of each of that phrase's words.
 
 **Credit**
@@ -81,9 +82,10 @@ No index in the library's own code is out of range.
 - Which pieces a guess has right beyond their own words. Stretches of the rebus, and the placing of pieces in a nearly right attempt, are compared with full searches. What counts as an attempt, and as a longer word in a piece's place, is tried on examples, on random first readings, and on random attempts with other words around them.
 - That a confirmation repeats a solved piece that the guess spells, and no piece that the guess has nothing to do with.
 - How near a miss has to be, and that the first of several is asked about.
-- Which fault is named if a rebus has several, and the letter at which two readings are said to differ.
+- That checking a rebus returns, whatever bytes it's given.
+- Which fault is named if a rebus in UTF-8 has several, and the letter at which two readings are said to differ.
 - The C callers, which run under AddressSanitizer in test/hosts.sh, with several threads sharing a puzzle.
 
-Random games are also refereed against the rules, by code that shares nothing with the library. That an author's text is UTF-8 is checked at run time.
+Random games are also refereed against the rules, by code that shares nothing with the library.
 
 Nothing can check what a hint means. One that gives the phrase away in other words, or talks about another piece, is the author's to catch.

@@ -17,6 +17,12 @@ pub data Hint {
   text: Text,
 }
 
+// One piece of the first reading as the author's file has it, with a text that may not be UTF-8.
+pub data RawPiece { kind: PieceKind, text: List<u8> }
+
+// A Hint as the author's file has it, with a text that may not be UTF-8.
+pub data RawHint { piece: Int, strength: Int, text: List<u8> }
+
 // Why a rebus is refused. Pieces, hints and letters are counted from 0.
 pub type BadPuzzle =
   // This piece has no letters.
@@ -60,9 +66,60 @@ pub type Puzzle {
   // **No spoiler.**
   claim every hint in @hints { not Reading.of_words(hint.text).contains(@second.letters) }
 
-// Checks a rebus. `pieces` is its first reading, and `phrase` is its answer. A text that isn't
-// UTF-8 stops the call, so from C, make it inside rebus_TRY.
-export fn Puzzle.new(pieces: [Piece], phrase: Str, hints: [Hint]) -> Puzzle fails BadPuzzle {
+// Checks a rebus. `pieces` is its first reading, and `phrase` is its answer. It takes bytes, since
+// a Str or a Text that wasn't UTF-8 would stop the call and abort the server.
+export fn Puzzle.new(pieces: [RawPiece], phrase: [u8], hints: [RawHint]) -> Puzzle fails BadPuzzle {
+  // The first text that isn't UTF-8 is named before any other fault.
+  spec bad_piece = pieces.find_where(piece => piece.text.utf8() is none)
+  spec bad_hint = hints.find_where(hint => hint.text.utf8() is none)
+  claim if bad_piece is some(first) { fails :piece_not_utf8(index) and index == first }
+  claim if bad_piece is none and phrase.utf8() is none { fails :phrase_not_utf8 }
+  claim if bad_piece is none and phrase.utf8() is not none and bad_hint is some(first) {
+    fails :hint_not_utf8(index) and index == first
+  }
+
+  // Otherwise it's accepted or refused just as its texts are.
+  spec piece_texts = pieces.map(piece => piece.decoded())
+  spec hint_texts = hints.map(hint => hint.decoded())
+  claim if succeeds and phrase.utf8() is some(text) {
+    Puzzle.of_texts(piece_texts, text, hint_texts) succeeds
+      and identical(result, Puzzle.of_texts(piece_texts, text, hint_texts))
+  }
+
+  claim if fails problem
+      and bad_piece is none
+      and bad_hint is none
+      and phrase.utf8() is some(text) {
+    Puzzle.of_texts(piece_texts, text, hint_texts) fails same and same == problem
+  }
+
+  if pieces.find_where(piece => piece.text.utf8() is none) is some(index) {
+    fail :piece_not_utf8(index)
+  }
+
+  text = phrase.utf8() else fail :phrase_not_utf8
+  if hints.find_where(hint => hint.text.utf8() is none) is some(index) {
+    fail :hint_not_utf8(index)
+  }
+
+  Puzzle.of_texts(pieces.map(piece => piece.decoded()), text, hints.map(hint => hint.decoded()))
+}
+
+fn RawPiece.decoded(self) -> Piece {
+  claim result.kind == @kind and (@text.utf8() is none or result.text.bytes == @text)
+
+  Piece { kind: @kind, text: @text.utf8_lossy() }
+}
+
+fn RawHint.decoded(self) -> Hint {
+  claim result.piece == @piece and result.strength == @strength
+  claim @text.utf8() is none or result.text.bytes == @text
+
+  Hint { piece: @piece, strength: @strength, text: @text.utf8_lossy() }
+}
+
+// Checks a rebus whose texts are known to be UTF-8.
+pub fn Puzzle.of_texts(pieces: [Piece], phrase: Str, hints: [Hint]) -> Puzzle fails BadPuzzle {
   // **Same letters.** A rebus is accepted only if its readings agree.
   spec readings_agree = pieces.flat_map(piece => letters_of(piece.text)) == letters_of(phrase)
   claim if succeeds {
@@ -94,6 +151,7 @@ export fn Puzzle.new(pieces: [Piece], phrase: Str, hints: [Hint]) -> Puzzle fail
       })
 
   // A refusal blames something that's really wrong.
+  claim never (fails :piece_not_utf8(_) | :phrase_not_utf8 | :hint_not_utf8(_))
   claim if fails :readings_differ(_) { not readings_agree }
   claim if fails :no_pictures {
     every piece in pieces { piece.kind is :printed }

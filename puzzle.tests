@@ -9,7 +9,7 @@ test "the diagram counts the letters of each word" {
 test "spaces, punctuation, case and accents needn't agree" {
   expect rebus_of("C ali CE di vino", "  CÀLICE... divino!") succeeds
   pieces = [Piece { kind: :printed, text: "C." }, Piece { kind: :pictured, text: "l'amo, re" }]
-  expect Puzzle.new(pieces, "Clamore", []) succeeds
+  expect Puzzle.of_texts(pieces, "Clamore", []) succeeds
 }
 
 test "readings with different letters are refused at the first difference" {
@@ -73,4 +73,35 @@ test "a hint may name its piece, but not spell the whole answer" {
   spoiler =
     each("Salire le scale", "Leggi: S, ali, re, L, ésca, LE!", "Devi risalire le scale, no?")
   expect stairs_with_second_hint(4, spoiler) fails :hint_spells_answer(1)
+}
+
+fn tent(tea: [u8], phrase: [u8]) -> Puzzle {
+  pieces = [
+    RawPiece { kind: :printed, text: "TE".bytes },
+    RawPiece { kind: :printed, text: "N".bytes },
+    RawPiece { kind: :pictured, text: tea },
+  ]
+
+  Puzzle.new(pieces, phrase, [RawHint { piece: 2, strength: 1, text: " ".bytes }])
+}
+
+test "a text that isn't UTF-8 is named before any other fault" {
+  latin_1_phrase = concat(["Tent", [0xe8]])
+  expect tent(concat(["t", [0xe8]]), latin_1_phrase) fails :piece_not_utf8(2)
+  expect tent("tè", latin_1_phrase) fails :phrase_not_utf8
+  expect tent("tè", "Tente") fails :blank_hint(0)
+}
+
+test "no bytes that an author sends can stop the check" (
+  pieces: List<RawPiece>,
+  phrase: List<u8>,
+  hints: List<RawHint>,
+) {
+  _ = Puzzle.new(pieces, phrase, hints) catch problem {
+    is_utf8 = pieces.all(piece => piece.text.utf8() is not none)
+      and phrase.utf8() is not none
+      and hints.all(hint => hint.text.utf8() is not none)
+    expect (problem is :piece_not_utf8(_) | :phrase_not_utf8 | :hint_not_utf8(_)) == not is_utf8
+    return
+  }
 }

@@ -12,7 +12,7 @@ pub fn pieces_of(reading: Str) -> List<Piece> {
 }
 
 pub fn rebus_of(reading: Str, phrase: Str, hints: [Hint] = []) -> Puzzle {
-  Puzzle.new(pieces_of(reading), phrase, hints)
+  Puzzle.of_texts(pieces_of(reading), phrase, hints)
 }
 
 // Its pictures are pieces 1, 2 and 4: wings, a king and bait.

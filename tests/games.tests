@@ -136,7 +136,7 @@ test "every reply of a random game keeps the rules" (
   }
 
   phrase = rebus.words.join(" ")
-  var session = Session.new(Puzzle.new(rebus.pieces, phrase, referee.hints))
+  var session = Session.new(Puzzle.of_texts(rebus.pieces, phrase, referee.hints))
   for step in steps {
     match step {
       :say(said) => {
@@ -173,7 +173,7 @@ test "no bytes that a solver sends can stop a session" (
   texts: List<Text>,
 ) {
   rebus = rebus_from([Cell { syllable: :a, ends_piece: true, is_printed: true, ends_word: false }])
-  var session = Session.new(Puzzle.new(rebus.pieces, "are", []))
+  var session = Session.new(Puzzle.of_texts(rebus.pieces, "are", []))
   for text in texts { expect session.guess(text) succeeds }
   for guess in guesses {
     _ = session.guess(guess) catch :not_utf8 {

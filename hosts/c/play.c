@@ -22,20 +22,20 @@ static void *allocated(void *memory) {
 
 // What the author wrote. A server would keep this beside the picture.
 typedef struct {
-  rebus_Piece *pieces;
-  rebus_Hint *hints;
+  rebus_RawPiece *pieces;
+  rebus_RawHint *hints;
   size_t piece_count, hint_count;
-  rebus_Text phrase;
+  rebus_U8List phrase;
 } Source;
 
 // A capacity of 0 tells the library that the memory is ours.
-static rebus_Text copy_text(const char *text) {
-  return (rebus_Text){.data = allocated(strdup(text)), .size = strlen(text), .capacity = 0};
+static rebus_U8List copy_text(const char *text) {
+  return (rebus_U8List){.data = allocated(strdup(text)), .size = strlen(text), .capacity = 0};
 }
 
 static void add_piece(Source *source, rebus_PieceKind kind, const char *text) {
-  source->pieces = allocated(realloc(source->pieces, (source->piece_count + 1) * sizeof(rebus_Piece)));
-  source->pieces[source->piece_count++] = (rebus_Piece){.kind = kind, .text = copy_text(text)};
+  source->pieces = allocated(realloc(source->pieces, (source->piece_count + 1) * sizeof(rebus_RawPiece)));
+  source->pieces[source->piece_count++] = (rebus_RawPiece){.kind = kind, .text = copy_text(text)};
 }
 
 // A hint's line is "hint STRENGTH TEXT", and it's about the piece above it.
@@ -43,9 +43,9 @@ static void add_hint(Source *source, const char *rest) {
   char *text;
   long long strength = strtoll(rest, &text, 10);
   if (text == rest || *text != ' ') quit("a hint needs a strength and a text: ", rest);
-  source->hints = allocated(realloc(source->hints, (source->hint_count + 1) * sizeof(rebus_Hint)));
+  source->hints = allocated(realloc(source->hints, (source->hint_count + 1) * sizeof(rebus_RawHint)));
   source->hints[source->hint_count++] =
-      (rebus_Hint){.piece = (int64_t)source->piece_count - 1, .strength = strength, .text = copy_text(text + 1)};
+      (rebus_RawHint){.piece = (int64_t)source->piece_count - 1, .strength = strength, .text = copy_text(text + 1)};
 }
 
 static const char *after(const char *line, const char *prefix) {
@@ -74,11 +74,11 @@ static Source read_source(const char *path) {
 }
 
 static void free_source(Source *source) {
-  for (size_t i = 0; i < source->piece_count; i++) free((void *)source->pieces[i].text.data);
-  for (size_t i = 0; i < source->hint_count; i++) free((void *)source->hints[i].text.data);
+  for (size_t i = 0; i < source->piece_count; i++) free(source->pieces[i].text.data);
+  for (size_t i = 0; i < source->hint_count; i++) free(source->hints[i].text.data);
   free(source->pieces);
   free(source->hints);
-  free((void *)source->phrase.data);
+  free(source->phrase.data);
 }
 
 static _Noreturn void refuse(rebus_BadPuzzle problem) {
@@ -115,14 +115,10 @@ static _Noreturn void refuse(rebus_BadPuzzle problem) {
 }
 
 static rebus_Puzzle check(const Source *source) {
-  rebus_PieceSlice pieces = {source->pieces, source->piece_count};
-  rebus_HintSlice hints = {source->hints, source->hint_count};
-  rebus_Str phrase = {source->phrase.data, source->phrase.size};
-  rebus_PuzzleOrBadPuzzle made;
-  // An author's text that isn't UTF-8 stops the call, which would abort us outside rebus_TRY.
-  rebus_TryStatus status = rebus_TRY(NULL, made = rebus_Puzzle_new(pieces, phrase, hints));
-  if (status == rebus_PANICKED) quit("the puzzle has to be in UTF-8", "");
-  if (status != rebus_RETURNED) quit("can't check the puzzle: ", rebus_stopped());
+  rebus_RawPieceSlice pieces = {source->pieces, source->piece_count};
+  rebus_RawHintSlice hints = {source->hints, source->hint_count};
+  rebus_Bytes phrase = {source->phrase.data, source->phrase.size};
+  rebus_PuzzleOrBadPuzzle made = rebus_Puzzle_new(pieces, phrase, hints);
   if (made.kind == rebus_PuzzleOrBadPuzzle_failed) refuse(made.failed);
   return made.ok;
 }

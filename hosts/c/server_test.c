@@ -5,7 +5,7 @@
 #include <string.h>
 #include "rebus.h"
 
-#define TEXT(literal) {.data = literal, .size = sizeof literal - 1}
+#define TEXT(literal) {.data = (uint8_t *)literal, .size = sizeof literal - 1}
 #define EXPECT(condition) ((condition) ? (void)0 : fail(__LINE__, #condition))
 
 static void fail(int line, const char *condition) {
@@ -13,20 +13,20 @@ static void fail(int line, const char *condition) {
   exit(1);
 }
 
-static const rebus_Piece pieces[] = {
+static const rebus_RawPiece pieces[] = {
     {.kind = rebus_PieceKind_printed, .text = TEXT("DR")}, {.kind = rebus_PieceKind_pictured, .text = TEXT("ago")},
     {.kind = rebus_PieceKind_printed, .text = TEXT("V")},  {.kind = rebus_PieceKind_pictured, .text = TEXT("ola")},
     {.kind = rebus_PieceKind_printed, .text = TEXT("N")},  {.kind = rebus_PieceKind_pictured, .text = TEXT("tè")},
 };
-static const rebus_Hint hints[] = {
+static const rebus_RawHint hints[] = {
     {.piece = 1, .strength = 1, .text = TEXT("Serve per cucire.")},
     {.piece = 3, .strength = 2, .text = TEXT("Si fa allo stadio.")},
     {.piece = 5, .strength = 3, .text = TEXT("Si beve alle cinque.")},
 };
 
 static rebus_Puzzle dragon(void) {
-  rebus_PuzzleOrBadPuzzle made =
-      rebus_Puzzle_new((rebus_PieceSlice){pieces, 6}, (rebus_Str)TEXT("Drago volante"), (rebus_HintSlice){hints, 3});
+  rebus_PuzzleOrBadPuzzle made = rebus_Puzzle_new((rebus_RawPieceSlice){pieces, 6}, (rebus_Bytes)TEXT("Drago volante"),
+                                                  (rebus_RawHintSlice){hints, 3});
   EXPECT(made.kind == rebus_PuzzleOrBadPuzzle_ok);
   return made.ok;
 }
@@ -43,7 +43,7 @@ static void *play_games(void *puzzle) {
     int solved = 1 + 2 * (game % 3);
     rebus_Session session;
     rebus_Session_new(puzzle, &session);
-    expect_guess(&session, pieces[solved].text.data, rebus_Reply_confirmation);
+    expect_guess(&session, (const char *)pieces[solved].text.data, rebus_Reply_confirmation);
     for (int piece = 1; piece < 6; piece += 2) {
       if (piece == solved) continue;
       rebus_Reply reply = rebus_Session_help(&session);
@@ -82,17 +82,17 @@ static void a_hint_in_latin_1_is_refused_and_other_sessions_go_on(void) {
   rebus_Session_new(&puzzle, &session);
   expect_guess(&session, "ago", rebus_Reply_confirmation);
 
-  const rebus_Piece stairs[] = {
+  const rebus_RawPiece stairs[] = {
       {.kind = rebus_PieceKind_printed, .text = TEXT("S")},     {.kind = rebus_PieceKind_pictured, .text = TEXT("ali")},
       {.kind = rebus_PieceKind_pictured, .text = TEXT("re")},   {.kind = rebus_PieceKind_printed, .text = TEXT("L")},
       {.kind = rebus_PieceKind_pictured, .text = TEXT("esca")}, {.kind = rebus_PieceKind_printed, .text = TEXT("LE")},
   };
-  const rebus_Hint stairs_hints[] = {
+  const rebus_RawHint stairs_hints[] = {
       {.piece = 1, .strength = 1, .text = TEXT("Servono per volare.")},
       {.piece = 2, .strength = 1, .text = TEXT("\xc8 il marito della regina.")},
   };
-  rebus_PuzzleOrBadPuzzle made = rebus_Puzzle_new((rebus_PieceSlice){stairs, 6}, (rebus_Str)TEXT("Salire le scale"),
-                                                  (rebus_HintSlice){stairs_hints, 2});
+  rebus_PuzzleOrBadPuzzle made = rebus_Puzzle_new(
+      (rebus_RawPieceSlice){stairs, 6}, (rebus_Bytes)TEXT("Salire le scale"), (rebus_RawHintSlice){stairs_hints, 2});
   EXPECT(made.kind == rebus_PuzzleOrBadPuzzle_failed);
   EXPECT(made.failed.kind == rebus_BadPuzzle_hint_not_utf8 && made.failed.hint_not_utf8 == 1);
 
@@ -111,16 +111,19 @@ static void the_first_text_that_isnt_utf8_is_named(const char *bad) {
     char texts[6][32];
     size_t sizes[6];
     for (int i = 0; i < 6; i++) sizes[i] = (size_t)sprintf(texts[i], "%s%s", good[i], spoiled >> i & 1 ? bad : "");
-    rebus_Piece its_pieces[2];
-    rebus_Hint its_hints[3];
+    rebus_RawPiece its_pieces[2];
+    rebus_RawHint its_hints[3];
     for (int i = 0; i < 2; i++) {
       rebus_PieceKind kind = i ? rebus_PieceKind_pictured : rebus_PieceKind_printed;
-      its_pieces[i] = (rebus_Piece){.kind = kind, .text = {(void *)texts[i], sizes[i], 0}};
+      its_pieces[i] = (rebus_RawPiece){.kind = kind, .text = {(uint8_t *)texts[i], sizes[i], 0}};
     }
-    for (int i = 0; i < 3; i++) its_hints[i] = (rebus_Hint){.piece = 1, .text = {(void *)texts[3 + i], sizes[3 + i], 0}};
+    for (int i = 0; i < 3; i++) {
+      its_hints[i] = (rebus_RawHint){.piece = 1, .text = {(uint8_t *)texts[3 + i], sizes[3 + i], 0}};
+    }
 
-    rebus_PuzzleOrBadPuzzle made = rebus_Puzzle_new(
-        (rebus_PieceSlice){its_pieces, 2}, (rebus_Str){(void *)texts[2], sizes[2]}, (rebus_HintSlice){its_hints, 3});
+    rebus_Bytes phrase = {(uint8_t *)texts[2], sizes[2]};
+    rebus_PuzzleOrBadPuzzle made =
+        rebus_Puzzle_new((rebus_RawPieceSlice){its_pieces, 2}, phrase, (rebus_RawHintSlice){its_hints, 3});
     EXPECT(made.kind == rebus_PuzzleOrBadPuzzle_failed);
     rebus_BadPuzzle problem = made.failed;
     int first = __builtin_ctz(spoiled);
