@@ -105,3 +105,27 @@ test "no bytes that an author sends can stop the check" (
     return
   }
 }
+
+test "a hint with all the phrase's words in order spells the answer" {
+  spoiler =
+    each("Salire (6) le (2) scale (5)", "SALÌRE, ma piano, le vecchie scale", "risalire le scale")
+  expect stairs_with_second_hint(4, spoiler) fails :hint_spells_answer(1)
+}
+
+test "a hint may have the phrase's words out of order, or inside other words" {
+  hint = each("Le usa chi vuol salire senza scale.", "Per salire sulle scale")
+  expect stairs_with_second_hint(4, hint) succeeds
+}
+
+fn with_hint(reading: Str, phrase: Str, text: Str) -> Puzzle {
+  rebus_of(reading, phrase, [Hint { piece: 1, strength: 1, text }])
+}
+
+test "a word that's twice in the phrase has to be twice in a hint that spells it" {
+  expect with_hint("PI ano PI ano", "Piano piano", "Vai piano") succeeds
+  expect with_hint("PI ano PI ano", "Piano piano", "Piano, ma piano") fails :hint_spells_answer(0)
+}
+
+test "an innocent hint is refused if it has a short phrase's letters in a row" {
+  expect with_hint("S ali", "Sali", "Che cosa li fa volare?") fails :hint_spells_answer(0)
+}
