@@ -104,6 +104,19 @@ pub fn Reading.contains(self, wanted: [Char]) -> Bool {
   false
 }
 
+// Whether each part of `wanted` is a whole part of this reading, in order, whatever is between
+// them.
+pub spec fn Reading.has_in_order(self, wanted: Reading) -> Bool { @has_rest(0, wanted, 0) }
+
+// The same, for this reading's parts from `at` on, and those of `wanted` from `next` on. Any part
+// may be used once, or passed over.
+spec fn Reading.has_rest(self, at: Int, wanted: Reading, next: Int) -> Bool {
+  if not (0 <= next < wanted.parts.size) { return true }
+  if not (0 <= at < @parts.size) { return false }
+  @has_rest(at + 1, wanted, next)
+    or (@at(@parts[at]) == wanted.at(wanted.parts[next]) and @has_rest(at + 1, wanted, next + 1))
+}
+
 pub fn letters_of(text: Str) -> List<Char> { Reading.of_words(text).letters }
 
 // Whether a reader would see nothing in this text.

@@ -65,6 +65,7 @@ pub type Puzzle {
   }
   // **No spoiler.**
   claim every hint in @hints { not Reading.of_words(hint.text).contains(@second.letters) }
+  claim every hint in @hints { not Reading.of_words(hint.text).has_in_order(@second) }
 
 // Checks a rebus. `pieces` is its first reading, and `phrase` is its answer. It takes bytes, since
 // a Str or a Text that wasn't UTF-8 would stop the call and abort the server.

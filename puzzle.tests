@@ -129,3 +129,36 @@ test "a word that's twice in the phrase has to be twice in a hint that spells it
 test "an innocent hint is refused if it has a short phrase's letters in a row" {
   expect with_hint("S ali", "Sali", "Che cosa li fa volare?") fails :hint_spells_answer(0)
 }
+
+// Each is inside another, or made of others.
+table Word | plain: Str | fancy: Str {
+  re       | "re"       | "RÈ,"
+  are      | "are"      | "(Are)"
+  rea      | "rea"      | "re\u{ad}a"
+  rere     | "rere"     | "rère'"
+}
+
+test "a hint is refused just when it has the phrase's letters in a row, or can be cut down to it" (
+  phrase_words: [Word; 3],
+  hint_words: [Word; 6],
+) {
+  wanted = phrase_words[..each(1..=3)].map(word => Text(word.plain))
+  written = hint_words.map(word => Text(word.plain))
+  var is_spoiler = written.join("").contains(wanted.join(""))
+  for choice in 0..1 << written.size {
+    var kept = List<Text>()
+    for at, word in written {
+      if ((choice >> at) & 1) == 1 { kept.push(word) }
+    }
+
+    if kept == wanted { is_spoiler = true }
+  }
+
+  reading = wanted.join("").char_list().map(letter => Text("{letter}")).join(" ")
+  hint = hint_words.map(word => Text(word.fancy)).join(" ")
+  if is_spoiler {
+    expect with_hint(reading, wanted.join(" "), hint) fails :hint_spells_answer(0)
+  } else {
+    expect with_hint(reading, wanted.join(" "), hint) succeeds
+  }
+}
