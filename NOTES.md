@@ -6,14 +6,13 @@
 - **Is a guess with the right letters and the wrong spaces the answer?** No, since dividing the letters is the puzzle. It solves every piece.
 - **What if an author lists a hint twice?** The rebus is accepted, and the hint is given once. Two hints are the same if they have the same piece and exactly the same text, and the gentler strength counts. So two that only look the same, through a trailing space or another encoding of "è", are both given. They could be compared as they look, or the rebus refused.
 - **Should copying the printed letters ever earn anything?** It does in two cases. A printed "TE" solves a pictured "tè", and two printed words that are neighbors in the phrase, such as "E LA", confirm each other. Ruling those out would also deny a solver who meant them.
-- **When does a hint spell the answer?** When it has all the phrase's letters in a row, however they're divided. That refuses an innocent "Che cosa li fa volare?" for the short phrase "Sali", and accepts "Salire (6) le (2) scale (5)". Counting only whole words would accept the first, but also "risalire le scale".
 - **Does the phrase have to be divided differently from the pieces?** It isn't checked. If they're divided alike, writing out the first reading finds the answer.
 
 ## Rules that must always hold
 1. **Same letters.** I'm only given a rebus whose two readings have exactly the same letters in order, ignoring spaces, punctuation and accents.
 2. **No wasted hint.** I never get a hint about a piece that I've solved, or the same hint twice.
 3. **Gentle first.** I never get a hint while a gentler one could help me, and I'm never refused one while any could.
-4. **No spoiler.** I see the full answer only when I've found it or given up.
+4. **No spoiler.** I see the full answer only when I've found it or given up. I never get a hint that has all the phrase's words in order, or all its letters in a row.
 5. **Fair credit.** A piece counts as solved when I've written its word, and never before I've written its letters. It then stays solved.
 6. **No fatal text.** Whatever bytes an author's texts hold, I get a rebus or a refusal that names a real fault, and my server goes on.
 
@@ -24,6 +23,7 @@
 ## Checking a rebus
 - A text that isn't UTF-8 is named before any other fault. Of several, it's the first: pieces in order, then the phrase, then hints in order.
 - A rebus is refused if it has no pictured piece, a piece with no letters, a hint with nothing visible in it, a hint that isn't about a pictured piece, or a hint that spells the whole answer.
+- A hint spells the answer if it has all the phrase's letters in a row, however they're divided, or every word of the phrase, whole and in order, whatever stands between them. Its words are read as a guess's are, and one that's twice in the phrase has to be there twice.
 
 ## Judging a guess
 The examples are for "S ali re L esca LE", which is "Salire le scale".

@@ -52,7 +52,7 @@ These hold for every rebus and every series of calls that return. They start fro
 
 **The rebus**
 - If any of its texts isn't UTF-8, it's refused for the first of them, before any other fault.
-- Otherwise it's accepted exactly when its readings have the same letters in order, it has a picture, every piece has a letter, and every hint is about a picture, isn't blank and doesn't spell all the phrase's letters in a row. A refusal names a real fault.
+- Otherwise it's accepted exactly when its readings have the same letters in order, it has a picture, every piece has a letter, and every hint is about a picture, isn't blank, and has neither all the phrase's letters in a row nor all its words in order. A refusal names a real fault.
 - A session plays the author's own pieces, with their kinds, and the author's phrase and hints. The diagram has the length of each of that phrase's words.
 
 **Credit**
@@ -88,4 +88,7 @@ No index in the library's own code is out of range.
 
 Random games are also refereed against the rules, by code that shares nothing with the library.
 
-Nothing can check what a hint means. One that gives the phrase away in other words, or talks about another piece, is the author's to catch.
+## What's left to the author
+Nothing can check what a hint means, so the check for spoilers has two limits.
+- An innocent hint is refused if it happens to have a short phrase's letters in a row, as "Che cosa li fa volare?" has those of "Sali", or its words in order. Such a hint needs rewording.
+- Any other disguise is the author's to catch, such as the phrase backward or in other words. So is a hint that talks about another piece.

@@ -117,6 +117,30 @@ spec fn Reading.has_rest(self, at: Int, wanted: Reading, next: Int) -> Bool {
     or (@at(@parts[at]) == wanted.at(wanted.parts[next]) and @has_rest(at + 1, wanted, next + 1))
 }
 
+pub fn Reading.contains_in_order(self, wanted: Reading) -> Bool {
+  claim result == @has_in_order(wanted)
+
+  var found = 0
+  for at, span in @parts {
+    invariant found <= wanted.parts.size and @has_in_order(wanted) == @has_rest(at, wanted, found)
+
+    word = wanted.part(found) else return true
+    proof wanting_less_is_no_harder(self, at + 1, wanted, found)
+    if @at(span) == word { found += 1 }
+  }
+
+  found == wanted.parts.size
+}
+
+// So nothing is lost by using the first part that matches.
+proof fn wanting_less_is_no_harder(reading: Reading, at: Int, wanted: Reading, next: Int) {
+  require 0 <= at, 0 <= next
+  claim if reading.has_rest(at, wanted, next) { reading.has_rest(at, wanted, next + 1) }
+  decreases reading.parts.size - at
+
+  if at < reading.parts.size { wanting_less_is_no_harder(reading, at + 1, wanted, next) }
+}
+
 pub fn letters_of(text: Str) -> List<Char> { Reading.of_words(text).letters }
 
 // Whether a reader would see nothing in this text.

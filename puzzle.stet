@@ -35,7 +35,7 @@ pub type BadPuzzle =
   | hint_without_picture(Size)
   // This hint says nothing.
   | blank_hint(Size)
-  // This hint spells out the whole answer, in one reading or the other.
+  // This hint has all the phrase's letters in a row, or all its words in order.
   | hint_spells_answer(Size)
   // This piece's text isn't UTF-8.
   | piece_not_utf8(Size)
@@ -148,7 +148,7 @@ pub fn Puzzle.of_texts(pieces: [Piece], phrase: Str, hints: [Hint]) -> Puzzle fa
       and every hint in hints {
         is_picture(pieces, hint.piece)
           and not is_invisible(hint.text)
-          and not Reading.of_words(hint.text).contains(letters_of(phrase))
+          and not spells_answer(hint.text, Reading.of_words(phrase))
       })
 
   // A refusal blames something that's really wrong.
@@ -162,7 +162,7 @@ pub fn Puzzle.of_texts(pieces: [Piece], phrase: Str, hints: [Hint]) -> Puzzle fa
   claim if fails :hint_without_picture(index) { not is_picture(pieces, hints[index].piece) }
   claim if fails :blank_hint(index) { is_invisible(hints[index].text) }
   claim if fails :hint_spells_answer(index) {
-    Reading.of_words(hints[index].text).contains(letters_of(phrase))
+    spells_answer(hints[index].text, Reading.of_words(phrase))
   }
 
   first = first_reading(pieces)
@@ -176,7 +176,7 @@ pub fn Puzzle.of_texts(pieces: [Piece], phrase: Str, hints: [Hint]) -> Puzzle fa
   for index, hint in hints {
     if kinds.get(hint.piece) is not some(:pictured) { fail :hint_without_picture(index) }
     if is_invisible(hint.text) { fail :blank_hint(index) }
-    if Reading.of_words(hint.text).contains(second.letters) { fail :hint_spells_answer(index) }
+    if spells_answer(hint.text, second) { fail :hint_spells_answer(index) }
   }
 
   piece_words = pieces.map(piece => Reading.of_words(piece.text))
@@ -185,6 +185,14 @@ pub fn Puzzle.of_texts(pieces: [Piece], phrase: Str, hints: [Hint]) -> Puzzle fa
 
 spec fn is_picture(pieces: [Piece], index: Int) -> Bool {
   0 <= index < pieces.size and pieces[index].kind is :pictured
+}
+
+fn spells_answer(hint: Str, phrase: Reading) -> Bool {
+  spec words = Reading.of_words(hint)
+  claim result == (words.has_in_a_row(phrase.letters) or words.has_in_order(phrase))
+
+  written = Reading.of_words(hint)
+  written.contains(phrase.letters) or written.contains_in_order(phrase)
 }
 
 fn first_reading(pieces: [Piece]) -> Reading fails BadPuzzle {
