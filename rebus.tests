@@ -90,6 +90,28 @@ test "a hint that's listed twice for a piece is given once" {
   expect session.help() == :question(:out_of_hints(1))
 }
 
+test "hints that differ only in space at their ends are given once, as the gentlest was written" {
+  var session = Session.new(stairs([
+    Hint { piece: 1, strength: 2, text: "Servono per volare." },
+    Hint { piece: 1, strength: 1, text: "Servono per volare. " },
+    Hint { piece: 1, strength: 3, text: "a _ _" },
+    Hint { piece: 1, strength: 4, text: "_ _ a" },
+  ]))
+  expect session.remaining_hints() == ["Servono per volare. ", "a _ _", "_ _ a"]
+  expect session.help() == :question(:out_of_hints(1))
+}
+
+test "hints that differ only in how an accent is encoded are given once for each piece" {
+  var session = Session.new(stairs([
+    Hint { piece: 1, strength: 1, text: "\u{c8} in cielo." },
+    Hint { piece: 1, strength: 1, text: "E\u{300} in cielo." },
+    Hint { piece: 4, strength: 1, text: "\u{c8} in cielo." },
+  ]))
+  expect session.help() == :hint(Hint { piece: 1, strength: 1, text: "\u{c8} in cielo." })
+  expect session.help() == :hint(Hint { piece: 4, strength: 1, text: "\u{c8} in cielo." })
+  expect session.help() == :question(:out_of_hints(1))
+}
+
 test "a solver who has every piece is asked to regroup, and isn't told the answer" {
   var session = Session.new(stairs(stairs_hints))
   _ = session.guess("ali re esca")
