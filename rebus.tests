@@ -112,6 +112,69 @@ test "hints that differ only in how an accent is encoded are given once for each
   expect session.help() == :question(:out_of_hints(1))
 }
 
+// No two rows are the same hint, however alike they look. Each has three encodings.
+table Wording  | joined: Str     | apart: Str                    | mixed: Str {
+  plain        | "È lì;"         | "E\u{300} li\u{300};"         | "È li\u{300};"
+  small        | "è lì;"         | "e\u{300} li\u{300};"         | "e\u{300} lì;"
+  acute        | "É lì;"         | "E\u{301} li\u{300};"         | "É li\u{300};"
+  one_accent   | "E lì;"         | "E li\u{300};"                | "E lì;"
+  unpunctuated | "È lì"          | "E\u{300} li\u{300}"          | "È li\u{300}"
+  greek_mark   | "È lì\u{37e}"   | "E\u{300} li\u{300}\u{37e}"   | "È li\u{300}\u{37e}"
+  two_spaces   | "È  lì;"        | "E\u{300}  li\u{300};"        | "È  li\u{300};"
+  hard_space   | "È\u{a0}lì;"    | "E\u{300}\u{a0}li\u{300};"    | "È\u{a0}li\u{300};"
+  zero_width   | "È lì;\u{200b}" | "E\u{300} li\u{300};\u{200b}" | "È li\u{300};\u{200b}"
+  two_accents  | "\u{1ec7}"      | "e\u{323}\u{302}"             | "ê\u{323}"
+}
+
+table Margin | typed: Str {
+  flush      | ""
+  space      | " "
+  line_end   | "\t\r\n"
+  wide       | "\u{a0}\u{2000}\u{3000}"
+}
+
+type Encoding = joined | apart | mixed
+type Strength = Int where 0 <= it <= 2
+
+// One line of an author's hints.
+data Listing {
+  is_about_ali: Bool,
+  wording: Wording,
+  encoding: Encoding,
+  margins: [Margin; 2],
+  strength: Strength,
+}
+
+fn Listing.hint(self) -> Hint {
+  text = match @encoding {
+    :joined => @wording.joined
+    :apart => @wording.apart
+    :mixed => @wording.mixed
+  }
+
+  Hint {
+    piece: if @is_about_ali { 1 } else { 4 },
+    strength: @strength,
+    text: "{@margins[0].typed}{text}{@margins[1].typed}",
+  }
+}
+
+test "each wording is given once for a piece, as its gentlest and first listing has it" (
+  listings: List<Listing>,
+) {
+  var session = Session.new(stairs(listings.map(listing => listing.hint())))
+  var seen = Set<(Bool, Wording)>()
+
+  // Among equals, "ali" comes before "esca" for having fewer letters.
+  for listing in listings.sorted_by(listing => (listing.strength, not listing.is_about_ali)) {
+    if seen.has((listing.is_about_ali, listing.wording)) { continue }
+    seen.add((listing.is_about_ali, listing.wording))
+    expect session.help() == :hint(listing.hint())
+  }
+
+  expect session.help() == :question(:out_of_hints(1))
+}
+
 test "a solver who has every piece is asked to regroup, and isn't told the answer" {
   var session = Session.new(stairs(stairs_hints))
   _ = session.guess("ali re esca")
