@@ -4,7 +4,6 @@
 - **What is a "part"?** It's taken to be a pictured piece, so every hint is about one picture. There are no hints about the phrase as a whole, since those would concern solved pieces too. A solver who has every picture is asked to divide the letters afresh.
 - **Do gentler hints come first for each piece, or across the rebus?** Across the rebus, which gives both. A solver gets the gentle hints of every unsolved piece before any stronger one.
 - **Is a guess with the right letters and the wrong spaces the answer?** No, since dividing the letters is the puzzle. It solves every piece.
-- **What if an author lists a hint twice?** The rebus is accepted, and the hint is given once. Two hints are the same if they have the same piece and exactly the same text, and the gentler strength counts. So two that only look the same, through a trailing space or another encoding of "è", are both given. They could be compared as they look, or the rebus refused.
 - **Should copying the printed letters ever earn anything?** It does in two cases. A printed "TE" solves a pictured "tè", and two printed words that are neighbors in the phrase, such as "E LA", confirm each other. Ruling those out would also deny a solver who meant them.
 - **Does the phrase have to be divided differently from the pieces?** It isn't checked. If they're divided alike, writing out the first reading finds the answer.
 
@@ -38,4 +37,6 @@ The examples are for "S ali re L esca LE", which is "Salire le scale".
 
 ## Choosing a hint
 - Between hints of equal strength, the piece of the latest near miss comes first, then the piece with the fewest unknown letters, and then the author's order. A near miss of a word of the phrase doesn't change that.
+- Two hints for one piece are the same if they differ only in white space at their ends, or in whether an accent is encoded with its letter or after it. Any other difference makes two hints, even of case, punctuation or a character that can't be seen. White space is Unicode's, so it includes a no-break space but not a zero-width one.
+- A hint that's listed twice doesn't get the rebus refused. Of those that are the same, only the gentlest is given, or the first listed among equals, exactly as the author wrote it.
 - A hint may name its own piece, but only a guess solves one. The library makes up no hints of its own.

@@ -67,7 +67,8 @@ These hold for every rebus and every series of calls that return. They start fro
 - A guess fails only if it isn't UTF-8, and then it changes nothing.
 
 **Hints**
-- Every hint is one of the author's, is about a picture that isn't solved, and is given at most once, even if it's listed twice. Only a request for help gets one.
+- Every hint is one of the author's, exactly as written, and is about a picture that isn't solved. Only a request for help gets one.
+- No two hints with the same wording are given for one piece. Which texts have the same wording is only tested.
 - No hint is given while a gentler one could help, so hints never get gentler as a session goes on. Until the session ends, a request for help gets a hint whenever one could help.
 - Between hints of equal strength, the piece of the latest near miss comes first, then the piece with the fewest unknown letters, and then the author's order.
 
@@ -79,6 +80,7 @@ No index in the library's own code is out of range.
 
 ## What's only tested
 - Turning text into letters and words, which all the proofs above rely on, and telling whether a hint is blank.
+- That two hints have the same wording just when they differ only in white space at their ends, or in how an accent is encoded.
 - Which pieces a guess has right beyond their own words. Stretches of the rebus, and the placing of pieces in a nearly right attempt, are compared with full searches. What counts as an attempt, and as a longer word in a piece's place, is tried on examples, on random first readings, and on random attempts with other words around them.
 - That a confirmation repeats a solved piece that the guess spells, and no piece that the guess has nothing to do with.
 - How near a miss has to be, and that the first of several is asked about.

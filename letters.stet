@@ -151,6 +151,31 @@ pub fn is_invisible(text: Str) -> Bool {
   })
 }
 
+// Returns a text with no white space at its ends, and with each accent encoded after its letter.
+pub fn wording_of(text: Str) -> Text {
+  // Only accented stretches are decomposed, since NFD also swaps a few other characters for ones
+  // that look the same, such as the Greek question mark for ";".
+  var wording = "", accented = ""
+  for c in unicode.trim(text).chars {
+    if has_accent(c) {
+      accented.push_char(c)
+    } else {
+      if not accented.is_empty() { wording.add(unicode.nfd(replace(edit accented, ""))) }
+      wording.push_char(c)
+    }
+  }
+
+  wording + unicode.nfd(accented)
+}
+
+fn has_accent(c: Char) -> Bool {
+  c.utf8_size() > 1 and unicode.nfd("{c}").chars.any(is_accent)
+}
+
+fn is_accent(c: Char) -> Bool {
+  unicode.category(c) is :nonspacing_mark | :spacing_mark | :enclosing_mark
+}
+
 type Role = letter | ignored | divider
 
 // `c` comes from decomposed text, in which an accent is a character of its own.

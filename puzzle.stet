@@ -1,6 +1,6 @@
 // A rebus as its author wrote it. Only a sound one can be built.
 
-import ./letters { Reading, is_invisible, letters_of }
+import ./letters { Reading, is_invisible, letters_of, wording_of }
 
 // Whether a piece's letters are printed on the picture, or are a word for something that it shows.
 pub type PieceKind = printed | pictured
@@ -55,8 +55,12 @@ pub type Puzzle {
   pub readonly second: Reading,
   pub readonly phrase: Text,
   pub readonly hints: List<Hint>,
+  // Each hint's text, in the form in which hints are compared.
+  pub readonly wordings: List<Text>,
 }
   claim @kinds.size == @first.parts.size and @piece_words.size == @first.parts.size
+  claim @wordings.size == @hints.size
+  claim every index, hint in @hints { @wordings[index] == wording_of(hint.text) }
   // **Same letters.**
   claim @first.letters == @second.letters
   claim identical(@second, Reading.of_words(@phrase))
@@ -180,7 +184,8 @@ pub fn Puzzle.of_texts(pieces: [Piece], phrase: Str, hints: [Hint]) -> Puzzle fa
   }
 
   piece_words = pieces.map(piece => Reading.of_words(piece.text))
-  Puzzle { kinds, first, piece_words, second, phrase, hints }
+  wordings = hints.map(hint => wording_of(hint.text))
+  Puzzle { kinds, first, piece_words, second, phrase, hints, wordings }
 }
 
 spec fn is_picture(pieces: [Piece], index: Int) -> Bool {

@@ -8,7 +8,7 @@ part terms
 must only panic explicitly
 
 import ./align
-import ./letters { Reading, Span }
+import ./letters { Reading, Span, wording_of }
 import ./near
 import ./puzzle { Hint, Puzzle }
 
@@ -398,18 +398,20 @@ fn Session.smallest_useful_hint(self) -> Size? {
       if @could_help(seen) { useful.has(seen) }
     }
 
-    if not @is_solved(hint.piece) and not @was_given(hint) { useful.push(index) }
+    if not @is_solved(hint.piece) and not @was_given(index) { useful.push(index) }
   }
 
   useful.min_by(index => @rank(@puzzle.hints[index]))
 }
 
 // An author may list a hint twice, so this goes by what it says and not by its position.
-fn Session.was_given(self, hint: Hint) -> Bool {
-  claim result == not @is_new(hint)
+fn Session.was_given(self, hint: Size) -> Bool {
+  require hint < @puzzle.hints.size
+  claim result == not @is_new(@puzzle.hints[hint])
 
+  (piece, wording) = (@puzzle.hints[hint].piece, @puzzle.wordings[hint][..])
   for index, other in @puzzle.hints {
-    if @given[index] and other.piece == hint.piece and other.text == hint.text { return true }
+    if @given[index] and other.piece == piece and @puzzle.wordings[index] == wording { return true }
   }
 
   false

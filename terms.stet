@@ -39,7 +39,9 @@ spec fn Session.knows(self, span: Span) -> Bool {
 
 spec fn Session.is_new(self, hint: Hint) -> Bool {
   every past, other in @puzzle.hints {
-    if @given[past] { other.piece != hint.piece or other.text != hint.text }
+    if @given[past] {
+      other.piece != hint.piece or wording_of(other.text) != wording_of(hint.text)
+    }
   }
 }
 
