@@ -43,6 +43,8 @@ pub type BadPuzzle =
   | phrase_not_utf8
   // This hint's text isn't UTF-8.
   | hint_not_utf8(Size)
+  // The phrase has exactly the words of the first reading, and nothing else is wrong.
+  | not_divided_afresh
 
 // A checked rebus. It never changes, so any number of threads can start sessions from one.
 pub type Puzzle {

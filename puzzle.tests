@@ -162,3 +162,16 @@ test "a hint is refused just when it has the phrase's letters in a row, or can b
     expect with_hint(reading, wanted.join(" "), hint) succeeds
   }
 }
+
+test "a phrase with the words of the first reading is refused, if nothing else is wrong" {
+  phrase = each("S ali re L esca LE", "S ali re, l'esca: le")
+  expect rebus_of("S ali re L esca LE", phrase) fails :not_divided_afresh
+  expect with_hint("S ali re L esca LE", phrase, " ") fails :blank_hint(0)
+  expect with_hint("S ali re L esca LE", phrase, phrase) fails :hint_spells_answer(0)
+  expect rebus_of("SA LE", "Sa le") fails :no_pictures
+}
+
+test "a piece of several words counts as those words" {
+  expect rebus_of("E di_vino", "È di vino") fails :not_divided_afresh
+  expect rebus_of("E di_vino", "È divino") succeeds
+}

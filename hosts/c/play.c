@@ -110,6 +110,9 @@ static _Noreturn void refuse(rebus_BadPuzzle problem) {
   case rebus_BadPuzzle_hint_not_utf8:
     fprintf(stderr, "play: hint %" PRId64 " isn't UTF-8\n", problem.hint_not_utf8 + 1);
     break;
+  case rebus_BadPuzzle_not_divided_afresh:
+    fprintf(stderr, "play: the phrase isn't divided afresh\n");
+    break;
   }
   exit(1);
 }

@@ -63,3 +63,4 @@ refused 's/^hint 3 .*/hint 3 S ali re L esca LE/' 'hint 7 spells the answer'
 refused "s/^pictured re/pictured r$(printf '\350')/" "piece 3 isn't UTF-8"
 refused "s/^phrase Salire/phrase Sal$(printf '\354')re/" "the phrase isn't UTF-8"
 refused "s/^hint 2 È/hint 2 $(printf '\310')/" "hint 4 isn't UTF-8"
+refused 's/^phrase .*/phrase S ali re L esca LE/' "the phrase isn't divided afresh"
