@@ -66,6 +66,8 @@ pub type Puzzle {
   // **Same letters.**
   claim @first.letters == @second.letters
   claim identical(@second, Reading.of_words(@phrase))
+  // **Divided afresh.**
+  claim @piece_words.flat_map(words => words.part_list()) != @second.part_list()
   claim every hint in @hints {
     0 <= hint.piece < @kinds.size and @kinds[hint.piece] is :pictured
   }

@@ -175,3 +175,28 @@ test "a piece of several words counts as those words" {
   expect rebus_of("E di_vino", "È di vino") fails :not_divided_afresh
   expect rebus_of("E di_vino", "È divino") succeeds
 }
+
+// What comes between two letters of a first reading.
+type Gap = nothing | new_word | new_piece
+
+test "a rebus is accepted just when its readings are divided differently somewhere" (
+  gaps: [Gap; 4],
+  is_redivided: [Bool; 4],
+) {
+  var reading = "a", phrase = "À"
+  for at, gap in gaps {
+    reading.add(match gap {
+      :nothing => "a"
+      :new_word => "_a"
+      :new_piece => " a"
+    })
+
+    phrase.add(if (gap is :nothing) == is_redivided[at] { ", a" } else { "a" })
+  }
+
+  if is_redivided.has(true) {
+    expect rebus_of(reading, phrase) succeeds
+  } else {
+    expect rebus_of(reading, phrase) fails :not_divided_afresh
+  }
+}
