@@ -5,7 +5,6 @@
 - **Do gentler hints come first for each piece, or across the rebus?** Across the rebus, which gives both. A solver gets the gentle hints of every unsolved piece before any stronger one.
 - **Is a guess with the right letters and the wrong spaces the answer?** No, since dividing the letters is the puzzle. It solves every piece.
 - **Should copying the printed letters ever earn anything?** It does in two cases. A printed "TE" solves a pictured "tè", and two printed words that are neighbors in the phrase, such as "E LA", confirm each other. Ruling those out would also deny a solver who meant them.
-- **Does the phrase have to be divided differently from the pieces?** It isn't checked. If they're divided alike, writing out the first reading finds the answer.
 
 ## Rules that must always hold
 1. **Same letters.** I'm only given a rebus whose two readings have exactly the same letters in order, ignoring spaces, punctuation and accents.
@@ -23,6 +22,7 @@
 - A text that isn't UTF-8 is named before any other fault. Of several, it's the first: pieces in order, then the phrase, then hints in order.
 - A rebus is refused if it has no pictured piece, a piece with no letters, a hint with nothing visible in it, a hint that isn't about a pictured piece, or a hint that spells the whole answer.
 - A hint spells the answer if it has all the phrase's letters in a row, however they're divided, or every word of the phrase, whole and in order, whatever stands between them. Its words are read as a guess's are, and one that's twice in the phrase has to be there twice.
+- A rebus is also refused if the phrase has exactly the words of the first reading, where a piece of several words counts as those words. That fault is named only if there's no other.
 
 ## Judging a guess
 The examples are for "S ali re L esca LE", which is "Salire le scale".

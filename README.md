@@ -52,7 +52,7 @@ These hold for every rebus and every series of calls that return. They start fro
 
 **The rebus**
 - If any of its texts isn't UTF-8, it's refused for the first of them, before any other fault.
-- Otherwise it's accepted exactly when its readings have the same letters in order, it has a picture, every piece has a letter, and every hint is about a picture, isn't blank, and has neither all the phrase's letters in a row nor all its words in order. A refusal names a real fault.
+- Otherwise it's accepted exactly when its readings have the same letters in order but not the same words, it has a picture, every piece has a letter, and every hint is about a picture, isn't blank, and has neither all the phrase's letters in a row nor all its words in order. A refusal names a real fault, and says that the phrase isn't divided afresh only if there's no other.
 - A session plays the author's own pieces, with their kinds, and the author's phrase and hints. The diagram has the length of each of that phrase's words.
 
 **Credit**
@@ -85,7 +85,7 @@ No index in the library's own code is out of range.
 - That a confirmation repeats a solved piece that the guess spells, and no piece that the guess has nothing to do with.
 - How near a miss has to be, and that the first of several is asked about.
 - That checking a rebus returns, whatever bytes it's given.
-- Which fault is named if a rebus in UTF-8 has several, and the letter at which two readings are said to differ.
+- Which fault is named if a rebus has several of the other kinds, and the letter at which two readings are said to differ.
 - The C callers, which run under AddressSanitizer in test/hosts.sh, with several threads sharing a puzzle.
 
 Random games are also refereed against the rules, by code that shares nothing with the library.

@@ -91,7 +91,7 @@ test "a piece in its place counts for nothing if most of the guess is wrong" {
 }
 
 test "a long piece is judged as a short one is" {
-  long = rebus_of("E precipitevolissimevolmente", "E precipitevolissimevolmente")
+  long = rebus_of("E precipitevolissimevolmente", "E precipitevolissimevol mente")
   expect right_in(long, each("", "ali", "E precipitevolissimevolmenti")) == []
   expect right_in(long, "precipitevolissimevolmente") == [1]
 }

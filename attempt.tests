@@ -13,8 +13,11 @@ fn Slot.text(self) -> Text {
   if @is_printed { text_of(@piece).upper_ascii() } else { text_of(@piece) }
 }
 
-// Its phrase is a single word.
-fn puzzle_of(pieces: [Text]) -> Puzzle { rebus_of(pieces.join(" "), pieces.join("")) }
+// Its phrase is a single word, or two if there's a single piece.
+fn puzzle_of(pieces: [Text]) -> Puzzle {
+  if pieces is [only] { return rebus_of(only, "{only[..1]} {only[1..]}") }
+  rebus_of(pieces.join(" "), pieces.join(""))
+}
 
 // Two for each letter, two for being whole words, and one for being at the true distance from
 // either end.
@@ -54,6 +57,9 @@ test "pieces are placed in order, as well as a full search could" (
 ) {
   var pieces = slots.first_items(5).map(slot => slot.text())
   if slots.first_items(5).all(slot => slot.is_printed) { pieces.push("a") }
+
+  // One letter can't be divided afresh.
+  if pieces.join("").size == 1 { pieces.push("a") }
   puzzle = puzzle_of(pieces)
 
   var text = ""

@@ -46,7 +46,12 @@ pub fn Reading.add_part(edit self, letters: [Char]) {
 // Returns the letters of the part at this position, if there's one.
 pub fn Reading.part(self, index: Int) -> [Char]? { @at(try @parts.get(index)) }
 
-pub fn Reading.part_list(self) -> List<List<Char>> { @parts.map(span => copy @at(span)) }
+// Returns the letters of each part.
+pub fn Reading.part_list(self) -> List<List<Char>> {
+  claim result.size == @parts.size and every index, span in @parts { result[index] == @at(span) }
+
+  @parts.map(span => copy @at(span))
+}
 
 // Whether a part starts at this letter, or the reading ends there.
 pub fn Reading.is_break(self, at: Int) -> Bool {

@@ -149,18 +149,22 @@ pub fn Puzzle.of_texts(pieces: [Piece], phrase: Str, hints: [Hint]) -> Puzzle fa
   }
 
   // Every sound rebus is accepted, and no other.
-  claim succeeds
-    == (readings_agree
-      and pieces.any(piece => piece.kind is :pictured)
-      and (every piece in pieces { not letters_of(piece.text).is_empty() })
-      and every hint in hints {
-        is_picture(pieces, hint.piece)
-          and not is_invisible(hint.text)
-          and not spells_answer(hint.text, Reading.of_words(phrase))
-      })
+  spec has_no_other_fault = readings_agree
+    and pieces.any(piece => piece.kind is :pictured)
+    and (every piece in pieces { not letters_of(piece.text).is_empty() })
+    and every hint in hints {
+      is_picture(pieces, hint.piece)
+        and not is_invisible(hint.text)
+        and not spells_answer(hint.text, Reading.of_words(phrase))
+    }
+
+  spec first_words = words_of_each(pieces).flat_map(words => words.part_list())
+  spec is_divided_afresh = first_words != Reading.of_words(phrase).part_list()
+  claim succeeds == (has_no_other_fault and is_divided_afresh)
 
   // A refusal blames something that's really wrong.
   claim never (fails :piece_not_utf8(_) | :phrase_not_utf8 | :hint_not_utf8(_))
+  claim if fails :not_divided_afresh { has_no_other_fault and not is_divided_afresh }
   claim if fails :readings_differ(_) { not readings_agree }
   claim if fails :no_pictures {
     every piece in pieces { piece.kind is :printed }
@@ -187,7 +191,11 @@ pub fn Puzzle.of_texts(pieces: [Piece], phrase: Str, hints: [Hint]) -> Puzzle fa
     if spells_answer(hint.text, second) { fail :hint_spells_answer(index) }
   }
 
-  piece_words = pieces.map(piece => Reading.of_words(piece.text))
+  piece_words = words_of_each(pieces)
+  if piece_words.flat_map(words => words.part_list()) == second.part_list() {
+    fail :not_divided_afresh
+  }
+
   wordings = hints.map(hint => wording_of(hint.text))
   Puzzle { kinds, first, piece_words, second, phrase, hints, wordings }
 }
@@ -202,6 +210,10 @@ fn spells_answer(hint: Str, phrase: Reading) -> Bool {
 
   written = Reading.of_words(hint)
   written.contains(phrase.letters) or written.contains_in_order(phrase)
+}
+
+fn words_of_each(pieces: [Piece]) -> List<Reading> {
+  pieces.map(piece => Reading.of_words(piece.text))
 }
 
 fn first_reading(pieces: [Piece]) -> Reading fails BadPuzzle {

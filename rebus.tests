@@ -286,7 +286,7 @@ test "writing a piece, in however many words, tells nothing about the others" (
 test "a printed word alone is never confirmed" (words: [Rhyme; 3]) {
   names = words[..each(1..=3)].map(word => Text(word.name))
   reading = "{names.join("_").upper_ascii()} re"
-  var session = Session.new(rebus_of(reading, reading))
+  var session = Session.new(rebus_of(reading, "{names.join(" ")} r e"))
   for name in names { expect session.guess(name) == :question(:what_is(1)) }
 }
 

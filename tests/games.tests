@@ -21,7 +21,8 @@ type Step = say(List<List<Syllable>>) | name_piece(Position) | help | solve | gi
 
 data Rebus { pieces: List<Piece>, words: List<Text> }
 
-// The last piece is always pictured, so the rebus is sound.
+// The last piece is always pictured, and gets one more syllable if the readings would be divided
+// alike, so the rebus is sound.
 fn rebus_from(cells: [Cell]) -> Rebus {
   var pieces = List<Piece>(), words = List<Text>(), piece = "", word = ""
   for cell in cells {
@@ -34,8 +35,14 @@ fn rebus_from(cells: [Cell]) -> Rebus {
     }
   }
 
-  pieces.push(Piece { kind: :pictured, text: piece + "re" })
+  piece.add("re")
   words.push(word + "re")
+  if cells.all(cell => cell.ends_piece == cell.ends_word) {
+    piece.add("a")
+    words.push("a")
+  }
+
+  pieces.push(Piece { kind: :pictured, text: piece })
   Rebus { pieces, words }
 }
 
