@@ -1,11 +1,5 @@
 # Notes
 
-## Open questions
-- **What is a "part"?** It's taken to be a pictured piece, so every hint is about one picture. There are no hints about the phrase as a whole, since those would concern solved pieces too. A solver who has every picture is asked to divide the letters afresh.
-- **Do gentler hints come first for each piece, or across the rebus?** Across the rebus, which gives both. A solver gets the gentle hints of every unsolved piece before any stronger one.
-- **Is a guess with the right letters and the wrong spaces the answer?** No, since dividing the letters is the puzzle. It solves every piece.
-- **Should copying the printed letters ever earn anything?** It does in two cases. A printed "TE" solves a pictured "tè", and two printed words that are neighbors in the phrase, such as "E LA", confirm each other. Ruling those out would also deny a solver who meant them.
-
 ## Rules that must always hold
 1. **Same letters.** I'm only given a rebus whose two readings have exactly the same letters in order, ignoring spaces, punctuation and accents.
 2. **No wasted hint.** I never get a hint about a piece that I've solved, or the same hint twice.
@@ -30,12 +24,16 @@ The examples are for "S ali re L esca LE", which is "Salire le scale".
 - It's also right if it stands in its place in an attempt at the whole rebus, as *ali* does in "salite le scale". An attempt has all the printed letters in order, and about half of its letters are in right pieces. A longer word in a piece's place, such as "pesca", isn't right, unless its other letters just fill the place of a neighbor, as the "te" of "salite" does.
 - A guess with every printed piece as a word of its own, such as "S a mare L esca LE", is taken as the first reading, where a piece inside a wrong word is never right. That doesn't apply if the phrase itself has all those words, or nothing is printed.
 - A word of the phrase is confirmed if the guess has it whole. One that's also a printed piece, such as "le", or a word of one, needs a right word beside it.
+- Copying printed letters can earn credit, since the solver may have meant them. A printed "TE" solves a pictured "tè", and two printed words that are neighbors in the phrase, such as "E LA", confirm each other.
 - A piece is also solved once confirmed words cover all its letters, even from separate guesses.
 - A confirmation repeats what a guess has right even if it was known. A piece that lies across words is listed by the guess that completes it, and by any later one that has all those words. Pieces and words are listed in the rebus's order. A guess never gets a hint.
 - A word is a near miss if about one letter in three is wrong, unless it's itself a piece, one of another piece's words or a word of the phrase. It gets a question, and solves nothing. Of several near misses, the question is about the first piece, or else the first word. With none, the question is about the first unsolved piece.
+- The right letters with the wrong spaces aren't the answer, though they solve every piece.
 - The answer has to be the phrase alone, in one guess. After the end, every guess and request gets the answer again.
 
 ## Choosing a hint
+- Every hint is about one picture, so there are none about the phrase as a whole. A solver who has every picture is asked to divide the letters afresh.
+- Gentler hints come first across the whole rebus. A solver gets the gentle hints of every unsolved piece before any stronger one.
 - Between hints of equal strength, the piece of the latest near miss comes first, then the piece with the fewest unknown letters, and then the author's order. A near miss of a word of the phrase doesn't change that.
 - Two hints for one piece are the same if they differ only in white space at their ends, or in whether an accent is encoded with its letter or after it. Any other difference makes two hints, even of case, punctuation or a character that can't be seen. White space is Unicode's, so it includes a no-break space but not a zero-width one.
 - A hint that's listed twice doesn't get the rebus refused. Of those that are the same, only the gentlest is given, or the first listed among equals, exactly as the author wrote it.
