@@ -141,14 +141,37 @@ static void no_kind_of_bad_encoding_stops_the_server(void) {
   the_first_text_that_isnt_utf8_is_named("\xf4\x90\x80\x80");  // Past the last character.
 }
 
-// Sends about 4 MB of `filler`, followed by one right word.
-static void a_huge_guess_is_read_to_its_end(const char *filler) {
+// Returns about 4 MB of `filler`, followed by `end`.
+static char *huge_text(const char *filler, const char *end) {
   size_t size = strlen(filler), copies = (4 << 20) / size;
-  char *text = malloc(size * copies + sizeof " ola");
+  char *text = malloc(size * copies + strlen(end) + 1);
   EXPECT(text);
   for (size_t i = 0; i < copies; i++) memcpy(text + i * size, filler, size);
-  strcpy(text + size * copies, " ola");
+  strcpy(text + size * copies, end);
+  return text;
+}
 
+static rebus_PuzzleOrBadPuzzle dragon_with_huge_hint(const char *filler, const char *end) {
+  char *text = huge_text(filler, end);
+  rebus_RawHint hint = {.piece = 1, .text = {(uint8_t *)text, strlen(text), 0}};
+  rebus_PuzzleOrBadPuzzle made = rebus_Puzzle_new((rebus_RawPieceSlice){pieces, 6}, (rebus_Bytes)TEXT("Drago volante"),
+                                                  (rebus_RawHintSlice){&hint, 1});
+  free(text);
+  return made;
+}
+
+static void a_huge_hint_is_read_to_its_end(const char *filler) {
+  rebus_PuzzleOrBadPuzzle made = dragon_with_huge_hint(filler, " drago non volante");
+  EXPECT(made.kind == rebus_PuzzleOrBadPuzzle_failed && made.failed.kind == rebus_BadPuzzle_hint_spells_answer);
+  made = dragon_with_huge_hint(filler, "\xc8");
+  EXPECT(made.kind == rebus_PuzzleOrBadPuzzle_failed && made.failed.kind == rebus_BadPuzzle_hint_not_utf8);
+  made = dragon_with_huge_hint(filler, " drago");
+  EXPECT(made.kind == rebus_PuzzleOrBadPuzzle_ok);
+  rebus_drop_Puzzle(&made.ok);
+}
+
+static void a_huge_guess_is_read_to_its_end(const char *filler) {
+  char *text = huge_text(filler, " ola");
   rebus_Puzzle puzzle = dragon();
   rebus_Session session;
   rebus_Session_new(&puzzle, &session);
@@ -167,6 +190,8 @@ int main(void) {
   a_session_and_its_reply_outlive_their_sources();
   no_kind_of_bad_encoding_stops_the_server();
   a_hint_in_latin_1_is_refused_and_other_sessions_go_on();
+  a_huge_hint_is_read_to_its_end("è ");
+  a_huge_hint_is_read_to_its_end("\u0301\u0323");
   a_huge_guess_is_read_to_its_end("a ");
   a_huge_guess_is_read_to_its_end("ago");
   a_huge_guess_is_read_to_its_end("pagoda ");
