@@ -45,7 +45,7 @@ Start from hosts/c/play.c, which makes most of these calls and handles every rep
 - The same calls always get the same replies, so to restore a session, replay them.
 - There are no size limits. With the sample rebus, a guess takes a few microseconds, and one of a megabyte takes up to a quarter of a second and 90 MB. So limit the length of a line in the server, and the rate of guesses too, since a list of every noun would solve the pictures. A guess's work also grows with the square of the rebus's length, to 120 MB for one of 2,000 pieces.
 
-NOTES.md says how guesses are judged, and how hints are chosen.
+NOTES.md says how a rebus is checked, how guesses are judged, and how hints are chosen.
 
 ## What's proved
 These hold for every rebus and every series of calls that return. They start from the letters and words that a text is read as, and end at the reply that's handed to C. The claims are beside the code, and terms.stet defines the words that a session's claims use.
