@@ -37,6 +37,7 @@ Start from hosts/c/play.c, which makes most of these calls and handles every rep
 | `rebus_Session_help(&session)` | Replies with a hint, or with a question if no hint could help. |
 | `rebus_Session_give_up(&session)` | Replies with the answer. |
 | `rebus_Session_unsolved(&session)` | Lists the pictured pieces that are left. |
+| `rebus_Session_unfound(&session)` | Lists the words of the phrase that no guess has confirmed. |
 
 - Replies name pieces and words by position, from 0, so the server words them in its own language. Printed pieces are counted too.
 - Free each puzzle, session, reply and list with its `rebus_drop_` function. Text from the library has no zero byte after it.

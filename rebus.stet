@@ -52,6 +52,8 @@ pub type Session {
   puzzle: Puzzle,
   // For each letter, whether it's printed, or is in a piece or a word that a guess had right.
   known: List<Bool>,
+  // For each word of the phrase, whether a guess has confirmed it.
+  found: List<Bool>,
   // For each of the puzzle's hints.
   given: List<Bool>,
   // The piece that a guess last came close to.
@@ -61,12 +63,19 @@ pub type Session {
   guesses: ProofOnly<List<Reading>> = proof_only([]),
 }
   claim @known.size == @puzzle.first.letters.size and @given.size == @puzzle.hints.size
+  claim @found.size == @puzzle.second.parts.size
   // Printed letters are never left to solve.
   claim every piece, span in @puzzle.first.parts {
     if @puzzle.kinds[piece] is :printed { @knows(span) }
   }
   // **Fair credit.** No picture is solved, even in part, before its letters were written.
   claim is_earned(@known, @puzzle, @guesses)
+  // **Fair credit.** No word is found before it was written whole.
+  claim every word, span in @puzzle.second.parts {
+    if @found[word] { wrote_word(@guesses, @puzzle.second.at(span)) }
+  }
+  // Finding the answer finds every word.
+  claim if @ending == :found { @has_every_word() }
   // **Gentle first.** No hint that could still help is gentler than one that was given.
   claim every past in 0..@given.size {
     every future in 0..@given.size {
@@ -79,11 +88,13 @@ pub type Session {
   claim every method {
     identical(@puzzle, old @puzzle)
       and keeps(old @known, @known)
+      and keeps(old @found, @found)
       and keeps(old @given, @given)
       and (old @ending is none or @ending == old @ending)
   }
   claim every method except [guess] {
     @known == old @known
+      and @found == old @found
       and @last_near_miss == old @last_near_miss
       and identical(@guesses, old @guesses)
   }
@@ -95,8 +106,9 @@ pub type Session {
 export fn Session.new(puzzle: Puzzle) -> Session {
   claim identical(result.puzzle, puzzle) and result.ending is none and not result.given.has(true)
 
-  // **Fair credit.** Nothing has been guessed, and every picture is left to solve.
+  // **Fair credit.** Nothing has been guessed, and every picture and word is left to find.
   claim result.guesses.size == 0 and result.last_near_miss is none
+  claim not result.found.has(true)
   claim every piece, span in puzzle.first.parts {
     result.knows(span) == (puzzle.kinds[piece] is :printed)
   }
@@ -106,7 +118,8 @@ export fn Session.new(puzzle: Puzzle) -> Session {
     if puzzle.kinds[index] is :printed { learn(edit known, piece) }
   }
 
-  Session { puzzle, known, given: List.filled(puzzle.hints.size, false) }
+  found = List.filled(puzzle.second.parts.size, false)
+  Session { puzzle, known, found, given: List.filled(puzzle.hints.size, false) }
 }
 
 // Answers a guess, which may be a picture's word, a part of either reading, or the whole phrase.
@@ -163,6 +176,14 @@ export fn Session.guess(edit self, typed: [u8]) -> Reply fails BadGuess {
     }
   }
 
+  // **Fair credit.** Those words are found from now on, and it finds no others.
+  claim if succeeds and @ending is none {
+    every word in 0..@found.size {
+      @found[word]
+        == ((old @found)[word] or (result is :confirmation(right) and right.words.has(word)))
+    }
+  }
+
   // It names each picture that those words cover, even if that was solved before.
   claim if succeeds and result is :confirmation(right) {
     every piece, span in @puzzle.first.parts {
@@ -204,8 +225,10 @@ export fn Session.guess(edit self, typed: [u8]) -> Reply fails BadGuess {
   @guesses = proof_only(@guesses + [guess])
   learn_parts(edit @known, @puzzle.first, pieces)
   learn_parts(edit @known, @puzzle.second, words)
+  for word in words { @found[word] = true }
   prove is_earned(@known, @puzzle, @guesses)
   if guess.is_same_as(@puzzle.second) {
+    @found = List.filled(@found.size, true)
     @ending = :found
     return @answer(:found)
   }
@@ -295,6 +318,25 @@ export fn Session.unsolved(self) -> List<Size> {
   }
 
   pieces
+}
+
+// Returns the words of the phrase that no guess has confirmed yet, in order.
+export fn Session.unfound(self) -> List<Size> {
+  claim align.is_rising(result)
+  claim every word in result { word < @puzzle.second.parts.size }
+  claim every word in 0..@puzzle.second.parts.size { result.has(word) == not @found[word] }
+
+  // **Fair credit.** A word stays on the list until the solver has written it whole.
+  claim every word, span in @puzzle.second.parts {
+    result.has(word) or wrote_word(@guesses, @puzzle.second.at(span))
+  }
+
+  var words = List<Size>()
+  for word, is_found in @found {
+    if not is_found { words.push(word) }
+  }
+
+  words
 }
 
 // Adds those of the candidates that are now solved, and keeps the pieces in order.

@@ -315,3 +315,24 @@ test "help follows the latest near miss of a piece, whatever is guessed after it
   for guess in ["ala", "pesca", each("piume", "scala")] { _ = session.guess(guess) }
   expect session.remaining_hints() == ["esca", "re", "ali"]
 }
+
+test "a word is found by a guess that confirms it, and not by knowing its letters" {
+  var session = Session.new(stairs())
+  expect session.unfound() == [0, 1, 2]
+  for guess in ["ali re esca", "sali re", "risalire", "le"] { _ = session.guess(guess) }
+  expect session.unfound() == [0, 1, 2]
+  for guess in ["SCÀLE", "piume"] { _ = session.guess(guess) }
+  expect session.unfound() == [0, 1]
+}
+
+test "the answer finds every word, and giving up finds none" {
+  var winner = Session.new(stairs())
+  _ = winner.guess("salire le scale")
+  expect winner.unfound() == []
+
+  var quitter = Session.new(stairs())
+  _ = quitter.guess("salire")
+  _ = quitter.give_up()
+  _ = quitter.guess("salire le scale")
+  expect quitter.unfound() == [1, 2]
+}

@@ -22,9 +22,13 @@ spec fn wrote_piece(guesses: [Reading], piece: [Char]) -> Bool {
   any guess in guesses { guess.has_in_a_row(piece) }
 }
 
+spec fn wrote_word(guesses: [Reading], word: [Char]) -> Bool {
+  any guess in guesses { guess.has_part(word) }
+}
+
 spec fn wrote_word_at(guesses: [Reading], phrase: Reading, at: Int) -> Bool {
   any word in phrase.parts {
-    word.start <= at < word.end and any guess in guesses { guess.has_part(phrase.at(word)) }
+    word.start <= at < word.end and wrote_word(guesses, phrase.at(word))
   }
 }
 
@@ -130,6 +134,10 @@ spec fn Session.is_first_unsolved(self, piece: Int) -> Bool {
 
 spec fn Session.has_every_piece(self) -> Bool {
   every span in @puzzle.first.parts { @knows(span) }
+}
+
+spec fn Session.has_every_word(self) -> Bool {
+  every is_found in @found { is_found }
 }
 
 spec fn Session.is_its_answer(self, answer: Answer) -> Bool {

@@ -17,7 +17,13 @@ type Position = Int where 0 <= it <= 5
 // A syllable of the rebus, and whether a piece or a word ends after it.
 data Cell { syllable: Syllable, ends_piece: Bool, is_printed: Bool, ends_word: Bool }
 
-type Step = say(List<List<Syllable>>) | name_piece(Position) | help | solve | give_up
+type Step =
+  | say(List<List<Syllable>>)
+  | name_piece(Position)
+  | name_words(List<Position>)
+  | help
+  | solve
+  | give_up
 
 data Rebus { pieces: List<Piece>, words: List<Text> }
 
@@ -51,6 +57,7 @@ type Referee {
   rebus: Rebus,
   hints: List<Hint>,
   confirmed: Set<Int> = Set(),
+  found: Set<Int> = Set(),
   given: List<Hint> = [],
   // Each guess's letters, without its spaces.
   typed: List<Text> = [],
@@ -62,6 +69,10 @@ fn Referee.is_open(self, piece: Int) -> Bool {
 
 fn Referee.open_pieces(self) -> List<Int> {
   List.filled_by(@rebus.pieces.size, piece => piece).filter(piece => @is_open(piece))
+}
+
+fn Referee.open_words(self) -> List<Int> {
+  List.filled_by(@rebus.words.size, word => word).filter(word => not @found.has(word))
 }
 
 // Whether each letter of a piece is in a piece or a word that some guess contained.
@@ -113,12 +124,14 @@ fn Referee.guess(edit self, edit session: Session, text: Str, words: [Text]) -> 
   match reply {
     :answer(answer) => {
       expect answer.phrase == @rebus.words.join(" ") and answer.ending is :found
+      expect session.unfound() == []
       return true
     }
     :confirmation(right) => {
       expect right.pieces.all(piece => @has_seen(piece))
       expect right.words.all(word => words.has(@rebus.words[word]))
       for piece in right.pieces { @confirmed.add(piece) }
+      for word in right.words { @found.add(word) }
       @judge_question(right.next)
     }
     :question(question) => @judge_question(question)
@@ -157,6 +170,10 @@ test "every reply of a random game keeps the rules" (
         word = rebus.pieces[position % rebus.pieces.size].text
         if referee.guess(edit session, word, [word]) { return }
       }
+      :name_words(positions) => {
+        words = positions.first_items(4).map(position => rebus.words[position % rebus.words.size])
+        if referee.guess(edit session, words.join(" "), words) { return }
+      }
       :help => referee.ask_for_help(edit session)
       // Each ending is tried on a copy, so that the game goes on.
       :solve => {
@@ -168,10 +185,12 @@ test "every reply of a random game keeps the rules" (
         expect quitter.give_up() is :answer(answer)
           and answer.phrase == phrase
           and answer.ending is :gave_up
+        expect quitter.unfound() == session.unfound()
       }
     }
 
     expect session.unsolved().map(piece => Int(piece)) == referee.open_pieces()
+    expect session.unfound().map(word => Int(word)) == referee.open_words()
   }
 }
 
