@@ -31,6 +31,7 @@ The examples are for "S ali re L esca LE", which is "Salire le scale".
 - A piece is also solved once confirmed words cover all its letters, even from separate guesses.
 - A confirmation repeats what a guess has right even if it was known. A piece that lies across words is listed by the guess that completes it, and by any later one that has all those words. Pieces and words are listed in the rebus's order. A guess never gets a hint.
 - A word is a near miss if about one letter in three is wrong, unless it's itself a piece, one of another piece's words or a word of the phrase. It gets a question, and solves nothing.
+- One word of a piece can be a near miss of a word of the phrase that has just that piece's letters. So "di vino" solves a pictured *di vino*, and is asked about the word "divino".
 - The question after a guess is about the first of these that there is: a near miss of an unsolved piece; a near miss of an unfound word, even if all its letters are known; what the first unsolved piece shows; how the letters divide afresh, naming the first unfound word. Of several near misses, it's the first in the rebus.
 - A solver who has every word is asked to write the phrase alone and in order, and the session goes on.
 - The right letters with the wrong spaces aren't the answer, though they solve every piece.

@@ -20,7 +20,7 @@ About [5]: Pensa a che cosa serve quel verme.
 > salire
 [2] is "ali". [3] is "re". You have word 1 of the phrase. What does [5] show?
 > esca
-[5] is "esca". You have every piece. What phrase do their letters make?
+[5] is "esca". You have every piece. Divide their letters afresh: what is word 2?
 > salire le scale
 Solved: Salire le scale
 ```

@@ -22,8 +22,12 @@ pub type Question =
   | almost_word(Size)
   // I have no more hints to give. What does this picture show?
   | out_of_hints(Size)
-  // You have every piece. How else can those letters be divided?
-  | regroup
+  // You have every piece. How else can those letters be divided, to make this word of the phrase?
+  | regroup(Size)
+  // I have no more hints to give. What is this word of the phrase?
+  | out_of_word_hints(Size)
+  // You have every word. Can you write the phrase alone, and in order?
+  | write_phrase
 
 // What a guess had right, even if an earlier guess had it too, and what to ask next.
 pub data Confirmation {
@@ -269,10 +273,11 @@ export fn Session.help(edit self) -> Reply {
     if @given[index] and not (old @given)[index] { (old self).wins_every_tie(index) }
   }
 
-  // With no hint to give, it asks about the first unsolved piece, or else about the phrase.
+  // With no hint to give, it names the first unsolved piece, or else the first unfound word.
   claim match result {
     :question(:out_of_hints(piece)) => @is_first_unsolved(piece)
-    :question(:regroup) => @has_every_piece()
+    :question(:out_of_word_hints(word)) => @has_every_piece() and @is_first_unfound(word)
+    :question(:write_phrase) => @has_every_piece() and @has_every_word()
     :question(_) | :confirmation(_) => false
     :hint(_) | :answer(_) => true
   }
@@ -282,8 +287,7 @@ export fn Session.help(edit self) -> Reply {
   claim if result is :answer(answer) { @is_its_answer(answer) }
 
   if @ending is some(ending) { return @answer(ending) }
-  piece = @unsolved().first() else return :question(:regroup)
-  chosen = @smallest_useful_hint() else return :question(:out_of_hints(piece))
+  chosen = @smallest_useful_hint() else return :question(@question_without_hints())
   @given[chosen] = true
   :hint(@puzzle.hints[chosen])
 }
@@ -471,20 +475,35 @@ fn Session.rank(self, hint: Hint) -> (Int, Bool, Int) {
 fn Session.next_question(self, guess: Reading) -> Question {
   claim @is_worth_asking(result, guess)
 
-  first_unsolved = @unsolved().first() else return :regroup
-  if @near_miss(guess, @puzzle.first) is some(piece) { return :almost_piece(piece) }
-  if @near_miss(guess, @puzzle.second) is some(word) { return :almost_word(word) }
-  :what_is(first_unsolved)
+  if @nearly_solved(guess) is some(piece) { return :almost_piece(piece) }
+  if @nearly_found(guess) is some(word) { return :almost_word(word) }
+  if @unsolved().first() is some(piece) { return :what_is(piece) }
+  if @unfound().first() is some(word) { return :regroup(word) }
+  :write_phrase
 }
 
-// Returns the first part of one of the readings that's still hidden, and that the guess is close
-// to.
-fn Session.near_miss(self, guess: Reading, reading: Reading) -> Size? {
-  require reading.letters.size == @known.size
+fn Session.question_without_hints(self) -> Question {
+  if @unsolved().first() is some(piece) { return :out_of_hints(piece) }
+  if @unfound().first() is some(word) { return :out_of_word_hints(word) }
+  :write_phrase
+}
 
-  reading.parts.find_where(span => {
-    @unknown_letters(span) > 0 and near.comes_close(@puzzle, guess, reading.at(span))
+// Returns the first unsolved piece that the guess is close to.
+fn Session.nearly_solved(self, guess: Reading) -> Size? {
+  @puzzle.first.parts.find_where(span => {
+    @unknown_letters(span) > 0 and near.comes_close(@puzzle, guess, @puzzle.first.at(span))
   })
+}
+
+// Returns the first unfound word that the guess is close to, even if all its letters are known.
+fn Session.nearly_found(self, guess: Reading) -> Size? {
+  for word, span in @puzzle.second.parts {
+    if not @found[word] and near.comes_close(@puzzle, guess, @puzzle.second.at(span)) {
+      return word
+    }
+  }
+
+  none
 }
 
 fn Session.answer(self, ending: Ending) -> Reply {

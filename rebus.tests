@@ -14,7 +14,7 @@ test "guesses add up, and each reply asks about what's left" {
   expect session.guess("") == :question(:what_is(2))
   expect session.guess("ali") == confirms([1], :what_is(2))
   expect session.unsolved() == [2]
-  expect session.guess("re") == confirms([2], :regroup)
+  expect session.guess("re") == confirms([2], :regroup(0))
   expect session.guess("salire le scale") == stairs_answer(:found)
 }
 
@@ -26,8 +26,11 @@ test "the phrase is found whatever its case, accents and punctuation" {
 
 test "the right letters aren't the answer until they're divided rightly" {
   var session = Session.new(dragon())
-  reply = session.guess(each("DR ago V ola N tè", "dragovolante", "dra govolante"))
-  expect reply == confirms([1, 3, 5], :regroup)
+  reply = session.guess(each("DR ago V ola N tè", "dragovolante"))
+  expect reply == confirms([1, 3, 5], :regroup(0))
+
+  var near_a_word = Session.new(dragon())
+  expect near_a_word.guess("dra govolante") == confirms([1, 3, 5], :almost_word(0))
 }
 
 test "a session keeps the ending that it had first" {
@@ -177,8 +180,8 @@ test "each wording is given once for a piece, as its gentlest and first listing 
 
 test "a solver who has every piece is asked to regroup, and isn't told the answer" {
   var session = Session.new(stairs(stairs_hints))
-  _ = session.guess("ali re esca")
-  expect session.help() == :question(:regroup)
+  expect session.guess("ali re esca") == confirms([1, 2, 4], :regroup(0))
+  expect session.help() == :question(:out_of_word_hints(0))
 }
 
 test "help after the end repeats the answer" {
@@ -194,7 +197,7 @@ test "help after the end repeats the answer" {
 test "a piece is solved once the words that it lies across are found" {
   var session = Session.new(rebus_of("CA sera re", "Case rare"))
   expect session.guess("rare") == confirms([2], :what_is(1), words: [1])
-  expect session.guess("case") == confirms([1], :regroup, words: [0])
+  expect session.guess("case") == confirms([1], :write_phrase, words: [0])
 }
 
 test "a word that wasn't confirmed doesn't help to solve a piece" {
@@ -207,13 +210,13 @@ test "a word that wasn't confirmed doesn't help to solve a piece" {
 test "a guess with all the words across a piece confirms it, even if it was solved" {
   var session = Session.new(rebus_of("CA sera re", "Case rare"))
   _ = session.guess(each("", "sera", "rare case"))
-  expect session.guess("rare case") == confirms([1, 2], :regroup, words: [0, 1])
+  expect session.guess("rare case") == confirms([1, 2], :write_phrase, words: [0, 1])
 }
 
 test "a piece that words complete is listed in its place among the others" {
   var session = Session.new(rebus_of("CA sera re", "Case rare"))
   _ = session.guess("case")
-  expect session.guess("rare") == confirms([1, 2], :regroup, words: [1])
+  expect session.guess("rare") == confirms([1, 2], :write_phrase, words: [1])
 }
 
 test "between equally gentle hints, it's the piece with the least left to find" {
@@ -253,6 +256,10 @@ test "one piece's word isn't a near miss for another" {
 test "one word of a piece isn't a near miss for another piece" {
   var session = Session.new(rebus_of("C ali CE di_vino AL pino", "Calice divino alpino"))
   expect session.guess("vino") == :question(:almost_piece(3))
+
+  // "vino" is as near to the word "divino" as to that piece, until the word is found.
+  expect session.guess("di vino") == confirms([3], :almost_word(1))
+  _ = session.guess("divino")
   expect session.guess("di vino") == confirms([3], :what_is(1))
 }
 
@@ -280,7 +287,7 @@ test "writing a piece, in however many words, tells nothing about the others" (
     :hint(_) | :answer(_) => panic("the game should go on")
   }
 
-  expect question is :what_is(_) | :regroup
+  expect question is :what_is(_) | :regroup(_)
 }
 
 test "a printed word alone is never confirmed" (words: [Rhyme; 3]) {
@@ -335,4 +342,30 @@ test "the answer finds every word, and giving up finds none" {
   _ = quitter.give_up()
   _ = quitter.guess("salire le scale")
   expect quitter.unfound() == [1, 2]
+}
+
+test "a solver who has every piece is asked about a near miss, or else the first unfound word" {
+  var session = Session.new(stairs())
+  _ = session.guess("ali re esca")
+  expect session.guess("scala") == :question(:almost_word(2))
+  expect session.guess("scala salite") == :question(:almost_word(0))
+  expect session.guess("salire") == confirms([1, 2], :regroup(1), words: [0])
+  expect session.guess("salite") == :question(:regroup(1))
+  expect session.help() == :question(:out_of_word_hints(1))
+}
+
+test "a near miss of a word whose letters are known comes before an unsolved piece" {
+  var session = Session.new(stairs())
+  _ = session.guess("ali re")
+  expect session.guess("salite") == :question(:almost_word(0))
+  expect session.guess("salite pesca") == :question(:almost_piece(4))
+}
+
+test "a solver who has every word is asked for the phrase alone, and the session goes on" {
+  var session = Session.new(stairs())
+  reply = session.guess(each("forse salire le scale", "le scale salire"))
+  expect reply == confirms([1, 2, 4], :write_phrase, words: [0, 1, 2])
+  expect session.guess("scala") == :question(:write_phrase)
+  expect session.help() == :question(:write_phrase)
+  expect session.guess("salire le scale") == stairs_answer(:found)
 }

@@ -103,33 +103,43 @@ spec fn question_in(reply: Reply) -> Question? {
 
 // Whether this question may follow the guess. A near miss of a piece comes before one of a word.
 spec fn Session.is_worth_asking(self, question: Question, guess: Reading) -> Bool {
-  nears_a_piece = any piece in 0..@puzzle.first.parts.size {
-    @nearly_has(guess, @puzzle.first, piece)
-  }
-
-  nears_a_word = any word in 0..@puzzle.second.parts.size {
-    @nearly_has(guess, @puzzle.second, word)
-  }
+  nears_a_piece = any piece in 0..@puzzle.first.parts.size { @nears_piece(guess, piece) }
+  nears_a_word = any word in 0..@puzzle.second.parts.size { @nears_word(guess, word) }
+  nears_nothing = not nears_a_piece and not nears_a_word
 
   match question {
-    :what_is(piece) => @is_first_unsolved(piece) and not nears_a_piece and not nears_a_word
-    :almost_piece(piece) => @nearly_has(guess, @puzzle.first, piece)
-    :almost_word(word) => @nearly_has(guess, @puzzle.second, word) and not nears_a_piece
-    :regroup => @has_every_piece()
-    :out_of_hints(_) => false
+    :almost_piece(piece) => @nears_piece(guess, piece)
+      and every earlier in 0..piece { not @nears_piece(guess, earlier) }
+    :almost_word(word) => not nears_a_piece
+      and @nears_word(guess, word)
+      and every earlier in 0..word { not @nears_word(guess, earlier) }
+    :what_is(piece) => nears_nothing and @is_first_unsolved(piece)
+    :regroup(word) => nears_nothing and @has_every_piece() and @is_first_unfound(word)
+    :write_phrase => @has_every_piece() and @has_every_word()
+    :out_of_hints(_) | :out_of_word_hints(_) => false
   }
 }
 
-spec fn Session.nearly_has(self, guess: Reading, reading: Reading, part: Int) -> Bool {
-  reading.parts.get(part) is some(span)
+spec fn Session.nears_piece(self, guess: Reading, piece: Int) -> Bool {
+  @puzzle.first.parts.get(piece) is some(span)
     and not @knows(span)
-    and near.comes_close(@puzzle, guess, reading.at(span))
+    and near.comes_close(@puzzle, guess, @puzzle.first.at(span))
+}
+
+spec fn Session.nears_word(self, guess: Reading, word: Int) -> Bool {
+  @puzzle.second.parts.get(word) is some(span)
+    and not @found[word]
+    and near.comes_close(@puzzle, guess, @puzzle.second.at(span))
 }
 
 spec fn Session.is_first_unsolved(self, piece: Int) -> Bool {
   @puzzle.first.parts.get(piece) is some(span)
     and not @knows(span)
     and every earlier in 0..piece { @knows(@puzzle.first.parts[earlier]) }
+}
+
+spec fn Session.is_first_unfound(self, word: Int) -> Bool {
+  0 <= word < @found.size and not @found[word] and every earlier in 0..word { @found[earlier] }
 }
 
 spec fn Session.has_every_piece(self) -> Bool {

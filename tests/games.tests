@@ -93,10 +93,13 @@ fn Referee.has_seen(self, piece: Int) -> Bool {
 fn Referee.judge_question(self, question: Question) {
   match question {
     :what_is(piece) | :almost_piece(piece) | :out_of_hints(piece) => { expect @is_open(piece) }
-    :almost_word(word) => {
-      expect word < @rebus.words.size and not @open_pieces().is_empty()
+    :almost_word(word) => { expect @open_words().has(word) }
+    :regroup(word) | :out_of_word_hints(word) => {
+      expect @open_pieces().is_empty() and @open_words().first() == Int(word)
     }
-    :regroup => { expect @open_pieces().is_empty() }
+    :write_phrase => {
+      expect @open_pieces().is_empty() and @open_words().is_empty()
+    }
   }
 }
 

@@ -155,7 +155,13 @@ static void ask(rebus_Question question) {
     printf("I have no more hints. What does [%" PRId64 "] show?\n", question.out_of_hints + 1);
     break;
   case rebus_Question_regroup:
-    puts("You have every piece. What phrase do their letters make?");
+    printf("You have every piece. Divide their letters afresh: what is word %" PRId64 "?\n", question.regroup + 1);
+    break;
+  case rebus_Question_out_of_word_hints:
+    printf("I have no more hints. What is word %" PRId64 "?\n", question.out_of_word_hints + 1);
+    break;
+  case rebus_Question_write_phrase:
+    puts("You have every word. Can you write the phrase alone, and in order?");
     break;
   }
 }

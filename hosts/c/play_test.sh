@@ -29,8 +29,8 @@ What does [2] show?
 About [3]: Guarda che cosa porta in testa.
 [3] is "re". What does [2] show?
 About [2]: Non conta l'uccello, ma una sua parte.
-[2] is "ali". [3] is "re". [5] is "esca". You have every piece. What phrase do their letters make?
-You have every piece. What phrase do their letters make?
+[2] is "ali". [3] is "re". [5] is "esca". You have every piece. Divide their letters afresh: what is word 1?
+I have no more hints. What is word 1?
 Solved: Salire le scale
 END
 
@@ -49,6 +49,15 @@ You're close to [5]. Could it be a slightly different word?
 About [5]: Pensa a che cosa serve quel verme.
 You're close to word 1. Could it be slightly different?
 [5] is "esca". You have word 2 of the phrase. You have word 3 of the phrase. What does [2] show?
+END
+
+game 'ali re esca\nsalire le scala\n?\nscale\n?\nsalire le scale\n' <<'END'
+[2] is "ali". [3] is "re". [5] is "esca". You have every piece. Divide their letters afresh: what is word 1?
+[2] is "ali". [3] is "re". You have word 1 of the phrase. You have word 2 of the phrase. You're close to word 3. Could it be slightly different?
+I have no more hints. What is word 3?
+You have word 3 of the phrase. You have every word. Can you write the phrase alone, and in order?
+You have every word. Can you write the phrase alone, and in order?
+Solved: Salire le scale
 END
 
 # A solver who just leaves isn't told the answer.
