@@ -8,10 +8,12 @@ pub type PieceKind = printed | pictured
 // One piece of the first reading.
 pub data Piece { kind: PieceKind, text: Text }
 
+// What a hint is about: a pictured piece or a word of the phrase, by its position, counted from 0.
+pub type Subject = piece(Int) | word(Int)
+
 // One of the author's hints.
 pub data Hint {
-  // The position of the pictured piece that it's about, counted from 0.
-  piece: Int,
+  about: Subject,
   // How much it gives away, on any scale that the whole rebus shares. Lower is gentler.
   strength: Int,
   text: Text,
@@ -21,7 +23,7 @@ pub data Hint {
 pub data RawPiece { kind: PieceKind, text: List<u8> }
 
 // A Hint as the author's file has it, with a text that may not be UTF-8.
-pub data RawHint { piece: Int, strength: Int, text: List<u8> }
+pub data RawHint { about: Subject, strength: Int, text: List<u8> }
 
 // Why a rebus is refused. Pieces, hints and letters are counted from 0.
 pub type BadPuzzle =
@@ -45,6 +47,8 @@ pub type BadPuzzle =
   | hint_not_utf8(Size)
   // The phrase has exactly the words of the first reading, and nothing else is wrong.
   | not_divided_afresh
+  // This hint is about a position at which the phrase has no word.
+  | hint_without_word(Size)
 
 // A checked rebus. It never changes, so any number of threads can start sessions from one.
 pub type Puzzle {
@@ -69,7 +73,10 @@ pub type Puzzle {
   // **Divided afresh.**
   claim @piece_words.flat_map(words => words.part_list()) != @second.part_list()
   claim every hint in @hints {
-    0 <= hint.piece < @kinds.size and @kinds[hint.piece] is :pictured
+    match hint.about {
+      :piece(piece) => 0 <= piece < @kinds.size and @kinds[piece] is :pictured
+      :word(word) => 0 <= word < @second.parts.size
+    }
   }
   // **No spoiler.**
   claim every hint in @hints { not Reading.of_words(hint.text).contains(@second.letters) }
@@ -121,10 +128,10 @@ fn RawPiece.decoded(self) -> Piece {
 }
 
 fn RawHint.decoded(self) -> Hint {
-  claim result.piece == @piece and result.strength == @strength
+  claim result.about == @about and result.strength == @strength
   claim @text.utf8() is none or result.text.bytes == @text
 
-  Hint { piece: @piece, strength: @strength, text: @text.utf8_lossy() }
+  Hint { about: @about, strength: @strength, text: @text.utf8_lossy() }
 }
 
 // Checks a rebus whose texts are known to be UTF-8.
@@ -153,7 +160,7 @@ pub fn Puzzle.of_texts(pieces: [Piece], phrase: Str, hints: [Hint]) -> Puzzle fa
     and pieces.any(piece => piece.kind is :pictured)
     and (every piece in pieces { not letters_of(piece.text).is_empty() })
     and every hint in hints {
-      is_picture(pieces, hint.piece)
+      is_in_rebus(hint.about, pieces, Reading.of_words(phrase))
         and not is_invisible(hint.text)
         and not spells_answer(hint.text, Reading.of_words(phrase))
     }
@@ -171,7 +178,14 @@ pub fn Puzzle.of_texts(pieces: [Piece], phrase: Str, hints: [Hint]) -> Puzzle fa
   }
 
   claim if fails :empty_piece(index) { letters_of(pieces[index].text).is_empty() }
-  claim if fails :hint_without_picture(index) { not is_picture(pieces, hints[index].piece) }
+  claim if fails :hint_without_picture(index) {
+    hints[index].about is :piece(piece) and not is_picture(pieces, piece)
+  }
+
+  claim if fails :hint_without_word(index) {
+    hints[index].about is :word(word) and not (0 <= word < Reading.of_words(phrase).parts.size)
+  }
+
   claim if fails :blank_hint(index) { is_invisible(hints[index].text) }
   claim if fails :hint_spells_answer(index) {
     spells_answer(hints[index].text, Reading.of_words(phrase))
@@ -186,7 +200,13 @@ pub fn Puzzle.of_texts(pieces: [Piece], phrase: Str, hints: [Hint]) -> Puzzle fa
 
   kinds = pieces.map(piece => piece.kind)
   for index, hint in hints {
-    if kinds.get(hint.piece) is not some(:pictured) { fail :hint_without_picture(index) }
+    match hint.about {
+      :piece(piece) => if kinds.get(piece) is not some(:pictured) {
+        fail :hint_without_picture(index)
+      }
+      :word(word) => if second.part(word) is none { fail :hint_without_word(index) }
+    }
+
     if is_invisible(hint.text) { fail :blank_hint(index) }
     if spells_answer(hint.text, second) { fail :hint_spells_answer(index) }
   }
@@ -198,6 +218,13 @@ pub fn Puzzle.of_texts(pieces: [Piece], phrase: Str, hints: [Hint]) -> Puzzle fa
 
   wordings = hints.map(hint => wording_of(hint.text))
   Puzzle { kinds, first, piece_words, second, phrase, hints, wordings }
+}
+
+spec fn is_in_rebus(subject: Subject, pieces: [Piece], phrase: Reading) -> Bool {
+  match subject {
+    :piece(piece) => is_picture(pieces, piece)
+    :word(word) => 0 <= word < phrase.parts.size
+  }
 }
 
 spec fn is_picture(pieces: [Piece], index: Int) -> Bool {

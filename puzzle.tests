@@ -1,4 +1,4 @@
-import ./samples { dragon, rebus_of, stairs }
+import ./samples { dragon, pieces_of, rebus_of, stairs }
 
 test "the diagram counts the letters of each word" {
   expect stairs().diagram() == [6, 2, 5]
@@ -30,8 +30,8 @@ test "a rebus needs a picture, and every piece needs a letter" {
 
 fn stairs_with_second_hint(piece: Int, text: Str) -> Puzzle {
   stairs([
-    Hint { piece: 1, strength: 1, text: "Guarda in alto" },
-    Hint { piece, strength: 1, text },
+    Hint { about: :piece(1), strength: 1, text: "Guarda in alto" },
+    Hint { about: :piece(piece), strength: 1, text },
   ])
 }
 
@@ -82,7 +82,7 @@ fn tent(tea: [u8], phrase: [u8]) -> Puzzle {
     RawPiece { kind: :pictured, text: tea },
   ]
 
-  Puzzle.new(pieces, phrase, [RawHint { piece: 2, strength: 1, text: " ".bytes }])
+  Puzzle.new(pieces, phrase, [RawHint { about: :piece(2), strength: 1, text: " ".bytes }])
 }
 
 test "a text that isn't UTF-8 is named before any other fault" {
@@ -118,7 +118,7 @@ test "a hint may have the phrase's words out of order, or inside other words" {
 }
 
 fn with_hint(reading: Str, phrase: Str, text: Str) -> Puzzle {
-  rebus_of(reading, phrase, [Hint { piece: 1, strength: 1, text }])
+  rebus_of(reading, phrase, [Hint { about: :piece(1), strength: 1, text }])
 }
 
 test "a word that's twice in the phrase has to be twice in a hint that spells it" {
@@ -199,4 +199,22 @@ test "a rebus is accepted just when its readings are divided differently somewhe
   } else {
     expect rebus_of(reading, phrase) fails :not_divided_afresh
   }
+}
+
+fn stairs_with_word_hint(word: Int, text: [u8]) -> Puzzle {
+  pieces = pieces_of("S ali re L esca LE")
+    .map(piece => RawPiece { kind: piece.kind, text: piece.text.bytes })
+  Puzzle.new(pieces, "Salire le scale", [RawHint { about: :word(word), strength: 1, text }])
+}
+
+test "a hint about a word needs the phrase to have a word at that position" {
+  for word in 0..3 { expect stairs_with_word_hint(word, "Un verbo.") succeeds }
+  missing = each(3, 4, -1, Int.min_value(), Int.max_value())
+  expect stairs_with_word_hint(missing, "Un verbo.") fails :hint_without_word(0)
+}
+
+test "a hint about a word has its text checked as one about a picture does" {
+  expect stairs_with_word_hint(2, "Per salire le scale") fails :hint_spells_answer(0)
+  expect stairs_with_word_hint(2, " ") fails :blank_hint(0)
+  expect stairs_with_word_hint(2, [0xc8]) fails :hint_not_utf8(0)
 }

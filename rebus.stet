@@ -10,7 +10,7 @@ must only panic explicitly
 import ./align
 import ./letters { Reading, Span, wording_of }
 import ./near
-import ./puzzle { Hint, Puzzle }
+import ./puzzle { Hint, Puzzle, Subject }
 
 // What to ask the solver.
 pub type Question =
@@ -248,10 +248,11 @@ export fn Session.guess(edit self, typed: [u8]) -> Reply fails BadGuess {
   :confirmation(Confirmation { pieces, words, next })
 }
 
-// Answers a request for help with the gentlest new hint about an unsolved piece, or with a question
-// if there's none.
+// Answers a request for help with the gentlest new hint about an unsolved piece or an unfound word,
+// or with a question if there's none.
 export fn Session.help(edit self) -> Reply {
-  // **No wasted hint.** It's one of the author's, it's new, and its piece is unsolved.
+  // **No wasted hint.** It's one of the author's, it's new, and its piece is unsolved or its word
+  // unfound.
   claim if result is :hint(hint) {
     any index in 0..@given.size {
       hint == @puzzle.hints[index] and (old self).could_help(index) and @given[index]
@@ -268,7 +269,8 @@ export fn Session.help(edit self) -> Reply {
     }
   }
 
-  // Ties go to the latest near miss, then the fewest unknown letters, and then the author's order.
+  // Ties go to pictures, then the latest near miss, then the fewest unknown letters, and then the
+  // author's order.
   claim every index in 0..@given.size {
     if @given[index] and not (old @given)[index] { (old self).wins_every_tie(index) }
   }
@@ -444,10 +446,15 @@ fn Session.smallest_useful_hint(self) -> Size? {
       if @could_help(seen) { useful.has(seen) }
     }
 
-    if not @is_solved(hint.piece) and not @was_given(index) { useful.push(index) }
+    is_settled = match hint.about {
+      :piece(piece) => @is_solved(piece)
+      :word(word) => @found[word]
+    }
+
+    if not is_settled and not @was_given(index) { useful.push(index) }
   }
 
-  useful.min_by(index => @rank(@puzzle.hints[index]))
+  useful.min_by(index => @rank(index))
 }
 
 // An author may list a hint twice, so this goes by what it says and not by its position.
@@ -455,21 +462,26 @@ fn Session.was_given(self, hint: Size) -> Bool {
   require hint < @puzzle.hints.size
   claim result == not @is_new(@puzzle.hints[hint])
 
-  (piece, wording) = (@puzzle.hints[hint].piece, @puzzle.wordings[hint][..])
+  (about, wording) = (@puzzle.hints[hint].about, @puzzle.wordings[hint][..])
   for index, other in @puzzle.hints {
-    if @given[index] and other.piece == piece and @puzzle.wordings[index] == wording { return true }
+    if @given[index] and other.about == about and @puzzle.wordings[index] == wording { return true }
   }
 
   false
 }
 
-// Lower comes first. Between hints that are as gentle, it's the one for the piece that the solver
-// nearly had, and then the one with the fewest letters to give away.
-fn Session.rank(self, hint: Hint) -> (Int, Bool, Int) {
-  require 0 <= hint.piece < @puzzle.first.parts.size
+// Lower comes first. Between hints that are as gentle, it's a picture's before a word's, then the
+// one for what the solver nearly had, and then the one with the fewest letters to give away.
+fn Session.rank(self, index: Size) -> (Int, Bool, Bool, Int) {
+  require index < @puzzle.hints.size
 
-  is_elsewhere = @last_near_miss is not some(piece) or piece != hint.piece
-  (hint.strength, is_elsewhere, @unknown_letters(@puzzle.first.parts[hint.piece]))
+  hint = @puzzle.hints[index]
+  (span, was_near) = match hint.about {
+    :piece(piece) => (@puzzle.first.parts[piece], @last_near_miss is some(last) and last == piece)
+    :word(word) => (@puzzle.second.parts[word], false)
+  }
+
+  (hint.strength, hint.about is :word(_), not was_near, @unknown_letters(span))
 }
 
 fn Session.next_question(self, guess: Reading) -> Question {

@@ -53,12 +53,12 @@ test "a guess in Latin-1 is refused, and changes nothing" {
 
 // Out of order on purpose.
 const stairs_hints: List<Hint> = [
-  Hint { piece: 4, strength: 9, text: "esca 9" },
-  Hint { piece: 1, strength: 5, text: "ali 5" },
-  Hint { piece: 4, strength: -1, text: "esca -1" },
-  Hint { piece: 2, strength: 5, text: "re 5, first" },
-  Hint { piece: 2, strength: 5, text: "re 5, second" },
-  Hint { piece: 1, strength: 2, text: "ali 2" },
+  Hint { about: :piece(4), strength: 9, text: "esca 9" },
+  Hint { about: :piece(1), strength: 5, text: "ali 5" },
+  Hint { about: :piece(4), strength: -1, text: "esca -1" },
+  Hint { about: :piece(2), strength: 5, text: "re 5, first" },
+  Hint { about: :piece(2), strength: 5, text: "re 5, second" },
+  Hint { about: :piece(1), strength: 2, text: "ali 2" },
 ]
 
 // Asks for help until the reply isn't a hint.
@@ -84,21 +84,21 @@ test "hints skip the pieces that a guess has solved, even inside a longer word" 
 
 test "a hint that's listed twice for a piece is given once" {
   var session = Session.new(stairs([
-    Hint { piece: 1, strength: each(1, 2), text: "Guarda meglio" },
-    Hint { piece: 1, strength: 1, text: "Guarda meglio" },
-    Hint { piece: 4, strength: 3, text: "Guarda meglio" },
+    Hint { about: :piece(1), strength: each(1, 2), text: "Guarda meglio" },
+    Hint { about: :piece(1), strength: 1, text: "Guarda meglio" },
+    Hint { about: :piece(4), strength: 3, text: "Guarda meglio" },
   ]))
-  expect session.help() == :hint(Hint { piece: 1, strength: 1, text: "Guarda meglio" })
-  expect session.help() == :hint(Hint { piece: 4, strength: 3, text: "Guarda meglio" })
+  expect session.help() == :hint(Hint { about: :piece(1), strength: 1, text: "Guarda meglio" })
+  expect session.help() == :hint(Hint { about: :piece(4), strength: 3, text: "Guarda meglio" })
   expect session.help() == :question(:out_of_hints(1))
 }
 
 test "hints that differ only in space at their ends are given once, as the gentlest was written" {
   var session = Session.new(stairs([
-    Hint { piece: 1, strength: 2, text: "Servono per volare." },
-    Hint { piece: 1, strength: 1, text: "Servono per volare. " },
-    Hint { piece: 1, strength: 3, text: "a _ _" },
-    Hint { piece: 1, strength: 4, text: "_ _ a" },
+    Hint { about: :piece(1), strength: 2, text: "Servono per volare." },
+    Hint { about: :piece(1), strength: 1, text: "Servono per volare. " },
+    Hint { about: :piece(1), strength: 3, text: "a _ _" },
+    Hint { about: :piece(1), strength: 4, text: "_ _ a" },
   ]))
   expect session.remaining_hints() == ["Servono per volare. ", "a _ _", "_ _ a"]
   expect session.help() == :question(:out_of_hints(1))
@@ -106,12 +106,12 @@ test "hints that differ only in space at their ends are given once, as the gentl
 
 test "hints that differ only in how an accent is encoded are given once for each piece" {
   var session = Session.new(stairs([
-    Hint { piece: 1, strength: 1, text: "\u{c8} in cielo." },
-    Hint { piece: 1, strength: 1, text: "E\u{300} in cielo." },
-    Hint { piece: 4, strength: 1, text: "\u{c8} in cielo." },
+    Hint { about: :piece(1), strength: 1, text: "\u{c8} in cielo." },
+    Hint { about: :piece(1), strength: 1, text: "E\u{300} in cielo." },
+    Hint { about: :piece(4), strength: 1, text: "\u{c8} in cielo." },
   ]))
-  expect session.help() == :hint(Hint { piece: 1, strength: 1, text: "\u{c8} in cielo." })
-  expect session.help() == :hint(Hint { piece: 4, strength: 1, text: "\u{c8} in cielo." })
+  expect session.help() == :hint(Hint { about: :piece(1), strength: 1, text: "\u{c8} in cielo." })
+  expect session.help() == :hint(Hint { about: :piece(4), strength: 1, text: "\u{c8} in cielo." })
   expect session.help() == :question(:out_of_hints(1))
 }
 
@@ -139,9 +139,17 @@ table Margin | typed: Str {
 type Encoding = joined | apart | mixed
 type Strength = Int where 0 <= it <= 2
 
+// In the order of their equally gentle hints: pictures first, and then by fewer unknown letters.
+table Topic | subject: Subject {
+  ali       | :piece(1)
+  esca      | :piece(4)
+  le        | :word(1)
+  salire    | :word(0)
+}
+
 // One line of an author's hints.
 data Listing {
-  is_about_ali: Bool,
+  topic: Topic,
   wording: Wording,
   encoding: Encoding,
   margins: [Margin; 2],
@@ -156,22 +164,20 @@ fn Listing.hint(self) -> Hint {
   }
 
   Hint {
-    piece: if @is_about_ali { 1 } else { 4 },
+    about: @topic.subject,
     strength: @strength,
     text: "{@margins[0].typed}{text}{@margins[1].typed}",
   }
 }
 
-test "each wording is given once for a piece, as its gentlest and first listing has it" (
+test "each wording is given once for a piece or word, as its gentlest and first listing has it" (
   listings: List<Listing>,
 ) {
   var session = Session.new(stairs(listings.map(listing => listing.hint())))
-  var seen = Set<(Bool, Wording)>()
-
-  // Among equals, "ali" comes before "esca" for having fewer letters.
-  for listing in listings.sorted_by(listing => (listing.strength, not listing.is_about_ali)) {
-    if seen.has((listing.is_about_ali, listing.wording)) { continue }
-    seen.add((listing.is_about_ali, listing.wording))
+  var seen = Set<(Topic, Wording)>()
+  for listing in listings.sorted_by(listing => (listing.strength, Int(listing.topic))) {
+    if seen.has((listing.topic, listing.wording)) { continue }
+    seen.add((listing.topic, listing.wording))
     expect session.help() == :hint(listing.hint())
   }
 
@@ -221,8 +227,8 @@ test "a piece that words complete is listed in its place among the others" {
 
 test "between equally gentle hints, it's the piece with the least left to find" {
   var session = Session.new(stairs([
-    Hint { piece: 1, strength: 1, text: "ali" },
-    Hint { piece: 4, strength: 1, text: "esca" },
+    Hint { about: :piece(1), strength: 1, text: "ali" },
+    Hint { about: :piece(4), strength: 1, text: "esca" },
   ]))
   expect session.guess("scale") == confirms([], :what_is(1), words: [2])
   expect session.remaining_hints() == ["esca", "ali"]
@@ -315,9 +321,9 @@ test "help follows a near miss, but only among the gentlest hints" {
 
 test "help follows the latest near miss of a piece, whatever is guessed after it" {
   var session = Session.new(stairs([
-    Hint { piece: 1, strength: 1, text: "ali" },
-    Hint { piece: 2, strength: 1, text: "re" },
-    Hint { piece: 4, strength: 1, text: "esca" },
+    Hint { about: :piece(1), strength: 1, text: "ali" },
+    Hint { about: :piece(2), strength: 1, text: "re" },
+    Hint { about: :piece(4), strength: 1, text: "esca" },
   ]))
   for guess in ["ala", "pesca", each("piume", "scala")] { _ = session.guess(guess) }
   expect session.remaining_hints() == ["esca", "re", "ali"]
@@ -368,4 +374,64 @@ test "a solver who has every word is asked for the phrase alone, and the session
   expect session.guess("scala") == :question(:write_phrase)
   expect session.help() == :question(:write_phrase)
   expect session.guess("salire le scale") == stairs_answer(:found)
+}
+
+const steps_hint = Hint { about: :word(2), strength: 1, text: "Hanno i gradini." }
+const verb_hint = Hint { about: :word(0), strength: 1, text: "Un verbo di moto." }
+const hook_hint = Hint { about: :piece(4), strength: 1, text: "Sta sull'amo." }
+const fish_hint = Hint { about: :piece(4), strength: 2, text: "Attira i pesci." }
+const article_hint = Hint { about: :word(1), strength: 3, text: "Un articolo." }
+
+fn session_with_both_kinds() -> Session {
+  Session.new(stairs([steps_hint, verb_hint, hook_hint, fish_hint, article_hint]))
+}
+
+fn Session.expect_hints(edit self, hints: [Hint]) {
+  for hint in hints { expect @help() == :hint(hint) }
+}
+
+test "hints of both kinds come gentlest first, and pictures before words" {
+  var session = session_with_both_kinds()
+  session.expect_hints([hook_hint, steps_hint, verb_hint, fish_hint, article_hint])
+  expect session.help() == :question(:out_of_hints(1))
+  expect session.unfound() == [0, 1, 2]
+}
+
+test "a word whose pictures are solved still gets its hint, before words with more left to find" {
+  var session = session_with_both_kinds()
+  expect session.guess("ali re") == confirms([1, 2], :what_is(4))
+  expect session.unfound() == [0, 1, 2]
+  session.expect_hints([hook_hint, verb_hint, steps_hint])
+}
+
+test "with every letter known, equally gentle hints about words come in the author's order" {
+  var session = session_with_both_kinds()
+  _ = session.guess("ali re esca")
+  session.expect_hints([steps_hint, verb_hint, article_hint])
+}
+
+test "hints skip the words that are found" {
+  var session = session_with_both_kinds()
+  _ = session.guess("ali re esca")
+  expect session.guess("salire le scala") == confirms([1, 2], :almost_word(2), words: [0, 1])
+  session.expect_hints([steps_hint])
+  expect session.help() == :question(:out_of_word_hints(2))
+}
+
+test "a wording is given once for a word, and again for the piece at the same position" {
+  hints = [
+    Hint { about: :word(2), strength: 2, text: "Portano in alto." },
+    Hint { about: :word(2), strength: 1, text: "Portano in alto. " },
+    Hint { about: :piece(2), strength: 1, text: "Portano in alto." },
+  ]
+
+  var session = Session.new(stairs(hints))
+  session.expect_hints([hints[2], hints[1]])
+  expect session.help() == :question(:out_of_hints(1))
+}
+
+test "a wording is given for each place of a word that's twice in the phrase" {
+  hints = [0, 1].map(word => Hint { about: :word(word), strength: 1, text: "Senza fretta." })
+  var session = Session.new(rebus_of("PI ano PI ano", "Piano piano", hints))
+  session.expect_hints(hints)
 }

@@ -44,23 +44,24 @@ spec fn Session.knows(self, span: Span) -> Bool {
 spec fn Session.is_new(self, hint: Hint) -> Bool {
   every past, other in @puzzle.hints {
     if @given[past] {
-      other.piece != hint.piece or wording_of(other.text) != wording_of(hint.text)
+      other.about != hint.about or wording_of(other.text) != wording_of(hint.text)
     }
   }
 }
 
 spec fn Session.could_help(self, hint: Int) -> Bool {
-  @is_new(@puzzle.hints[hint]) and not @knows(@puzzle.first.parts[@puzzle.hints[hint].piece])
+  @is_new(@puzzle.hints[hint]) and match @puzzle.hints[hint].about {
+    :piece(piece) => not @knows(@puzzle.first.parts[piece])
+    :word(word) => not @found[word]
+  }
 }
 
 // Whether `hint` comes no later than `rival`, given that they are equally gentle.
 spec fn Session.wins_tie(self, hint: Int, rival: Int) -> Bool {
-  (piece, other) = (@puzzle.hints[hint].piece, @puzzle.hints[rival].piece)
-  if piece != other and @last_near_miss is some(missed) and (missed == piece or missed == other) {
-    return missed == piece
-  }
-
-  lead = @letters_left(other) - @letters_left(piece)
+  (subject, other) = (@puzzle.hints[hint].about, @puzzle.hints[rival].about)
+  if (subject is :piece(_)) != (other is :piece(_)) { return subject is :piece(_) }
+  if @was_last_near(subject) != @was_last_near(other) { return @was_last_near(subject) }
+  lead = @letters_left(other) - @letters_left(subject)
   lead > 0 or (lead == 0 and hint <= rival)
 }
 
@@ -72,8 +73,16 @@ spec fn Session.wins_every_tie(self, hint: Int) -> Bool {
   }
 }
 
-spec fn Session.letters_left(self, piece: Int) -> Int {
-  span = @puzzle.first.parts[piece]
+spec fn Session.was_last_near(self, subject: Subject) -> Bool {
+  subject is :piece(piece) and @last_near_miss is some(missed) and missed == piece
+}
+
+spec fn Session.letters_left(self, subject: Subject) -> Int {
+  span = match subject {
+    :piece(piece) => @puzzle.first.parts[piece]
+    :word(word) => @puzzle.second.parts[word]
+  }
+
   @known[span.start..span.end].count(is_known => not is_known)
 }
 

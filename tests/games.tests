@@ -1,7 +1,7 @@
 // Plays random games on random rebuses, and judges each reply only by what the solver has typed and
 // been told. It shares no code with the library.
 
-import ../puzzle { Hint, Piece, PieceKind, Puzzle }
+import ../puzzle { Hint, Piece, PieceKind, Puzzle, Subject }
 import ../rebus { Question, Session }
 
 // With so few syllables, pieces repeat and guesses often hit them.
@@ -75,6 +75,13 @@ fn Referee.open_words(self) -> List<Int> {
   List.filled_by(@rebus.words.size, word => word).filter(word => not @found.has(word))
 }
 
+fn Referee.needs_help_with(self, subject: Subject) -> Bool {
+  match subject {
+    :piece(piece) => @is_open(piece)
+    :word(word) => not @found.has(word)
+  }
+}
+
 // Whether each letter of a piece is in a piece or a word that some guess contained.
 fn Referee.has_seen(self, piece: Int) -> Bool {
   if @typed.any(guess => guess.contains(@rebus.pieces[piece].text)) { return true }
@@ -104,7 +111,7 @@ fn Referee.judge_question(self, question: Question) {
 }
 
 fn Referee.ask_for_help(edit self, edit session: Session) {
-  useful = @hints.filter(hint => @is_open(hint.piece) and not @given.has(hint))
+  useful = @hints.filter(hint => @needs_help_with(hint.about) and not @given.has(hint))
   match session.help() {
     :hint(hint) => {
       expect useful.has(hint) and useful.all(other => hint.strength <= other.strength)
@@ -147,15 +154,20 @@ fn Referee.guess(edit self, edit session: Session, text: Str, words: [Text]) -> 
 
 test "every reply of a random game keeps the rules" (
   cells: List<Cell>,
-  wishes: List<(Position, Strength)>,
+  wishes: List<(Bool, Position, Strength)>,
   steps: List<Step>,
 ) {
   rebus = rebus_from(cells.first_items(9))
   var referee = Referee { rebus, hints: [] }
   pictures = referee.open_pieces()
-  for number, (position, strength) in wishes {
-    piece = pictures[position % pictures.size]
-    referee.hints.push(Hint { piece, strength, text: "#{number}" })
+  for number, (is_about_word, position, strength) in wishes {
+    about: Subject = if is_about_word {
+      :word(position % rebus.words.size)
+    } else {
+      :piece(pictures[position % pictures.size])
+    }
+
+    referee.hints.push(Hint { about, strength, text: "#{number}" })
   }
 
   phrase = rebus.words.join(" ")

@@ -38,14 +38,18 @@ static void add_piece(Source *source, rebus_PieceKind kind, const char *text) {
   source->pieces[source->piece_count++] = (rebus_RawPiece){.kind = kind, .text = copy_text(text)};
 }
 
-// A hint's line is "hint STRENGTH TEXT", and it's about the piece above it.
-static void add_hint(Source *source, const char *rest) {
+static void add_hint(Source *source, rebus_Subject about, const char *rest) {
   char *text;
   long long strength = strtoll(rest, &text, 10);
   if (text == rest || *text != ' ') quit("a hint needs a strength and a text: ", rest);
   source->hints = allocated(realloc(source->hints, (source->hint_count + 1) * sizeof(rebus_RawHint)));
   source->hints[source->hint_count++] =
-      (rebus_RawHint){.piece = (int64_t)source->piece_count - 1, .strength = strength, .text = copy_text(text + 1)};
+      (rebus_RawHint){.about = about, .strength = strength, .text = copy_text(text + 1)};
+}
+
+// The line is "hint STRENGTH TEXT", and it's about the piece above it.
+static void add_picture_hint(Source *source, const char *rest) {
+  add_hint(source, (rebus_Subject){.kind = rebus_Subject_piece, .piece = (int64_t)source->piece_count - 1}, rest);
 }
 
 static const char *after(const char *line, const char *prefix) {
@@ -62,7 +66,7 @@ static Source read_source(const char *path) {
     const char *rest;
     if ((rest = after(line, "printed "))) add_piece(&source, rebus_PieceKind_printed, rest);
     else if ((rest = after(line, "pictured "))) add_piece(&source, rebus_PieceKind_pictured, rest);
-    else if ((rest = after(line, "hint "))) add_hint(&source, rest);
+    else if ((rest = after(line, "hint "))) add_picture_hint(&source, rest);
     else if ((rest = after(line, "phrase ")) && !source.phrase.data) source.phrase = copy_text(rest);
     else if (line[0] && line[0] != '#') quit("unexpected line: ", line);
   }
@@ -112,6 +116,9 @@ static _Noreturn void refuse(rebus_BadPuzzle problem) {
     break;
   case rebus_BadPuzzle_not_divided_afresh:
     fprintf(stderr, "play: the phrase isn't divided afresh\n");
+    break;
+  case rebus_BadPuzzle_hint_without_word:
+    fprintf(stderr, "play: hint %" PRId64 " is about a word that the phrase doesn't have\n", problem.hint_without_word + 1);
     break;
   }
   exit(1);
@@ -177,6 +184,12 @@ static void confirm(const Source *source, const rebus_Confirmation *right) {
   ask(right->next);
 }
 
+static void show_hint(const rebus_Hint *hint) {
+  if (hint->about.kind == rebus_Subject_piece) printf("About [%" PRId64 "]: ", hint->about.piece + 1);
+  else printf("About word %" PRId64 ": ", hint->about.word + 1);
+  printf("%.*s\n", (int)hint->text.size, hint->text.data);
+}
+
 static void say(const Source *source, const rebus_Reply *reply) {
   switch (reply->kind) {
   case rebus_Reply_confirmation:
@@ -186,7 +199,7 @@ static void say(const Source *source, const rebus_Reply *reply) {
     ask(reply->question);
     break;
   case rebus_Reply_hint:
-    printf("About [%" PRId64 "]: %.*s\n", reply->hint.piece + 1, (int)reply->hint.text.size, reply->hint.text.data);
+    show_hint(&reply->hint);
     break;
   case rebus_Reply_answer:
     printf("%s: %.*s\n", reply->answer.ending == rebus_Ending_found ? "Solved" : "The answer",

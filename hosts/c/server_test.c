@@ -6,6 +6,7 @@
 #include "rebus.h"
 
 #define TEXT(literal) {.data = (uint8_t *)literal, .size = sizeof literal - 1}
+#define PIECE(position) {.kind = rebus_Subject_piece, .piece = position}
 #define EXPECT(condition) ((condition) ? (void)0 : fail(__LINE__, #condition))
 
 static void fail(int line, const char *condition) {
@@ -19,9 +20,9 @@ static const rebus_RawPiece pieces[] = {
     {.kind = rebus_PieceKind_printed, .text = TEXT("N")},  {.kind = rebus_PieceKind_pictured, .text = TEXT("tè")},
 };
 static const rebus_RawHint hints[] = {
-    {.piece = 1, .strength = 1, .text = TEXT("Serve per cucire.")},
-    {.piece = 3, .strength = 2, .text = TEXT("Si fa allo stadio.")},
-    {.piece = 5, .strength = 3, .text = TEXT("Si beve alle cinque.")},
+    {.about = PIECE(1), .strength = 1, .text = TEXT("Serve per cucire.")},
+    {.about = PIECE(3), .strength = 2, .text = TEXT("Si fa allo stadio.")},
+    {.about = PIECE(5), .strength = 3, .text = TEXT("Si beve alle cinque.")},
 };
 
 static rebus_Puzzle dragon(void) {
@@ -37,6 +38,11 @@ static void expect_guess(rebus_Session *session, const char *text, int reply_kin
   rebus_drop_Reply(&judged.ok);
 }
 
+static bool is_about_piece(const rebus_Reply *reply, int piece) {
+  return reply->kind == rebus_Reply_hint && reply->hint.about.kind == rebus_Subject_piece &&
+         reply->hint.about.piece == piece;
+}
+
 // Solves a different piece in each game, and expects the hints for just the other two.
 static void *play_games(void *puzzle) {
   for (int game = 0; game < 300; game++) {
@@ -47,7 +53,7 @@ static void *play_games(void *puzzle) {
     for (int piece = 1; piece < 6; piece += 2) {
       if (piece == solved) continue;
       rebus_Reply reply = rebus_Session_help(&session);
-      EXPECT(reply.kind == rebus_Reply_hint && reply.hint.piece == piece);
+      EXPECT(is_about_piece(&reply, piece));
       rebus_drop_Reply(&reply);
     }
     expect_guess(&session, "drago volante", rebus_Reply_answer);
@@ -88,8 +94,8 @@ static void a_hint_in_latin_1_is_refused_and_other_sessions_go_on(void) {
       {.kind = rebus_PieceKind_pictured, .text = TEXT("esca")}, {.kind = rebus_PieceKind_printed, .text = TEXT("LE")},
   };
   const rebus_RawHint stairs_hints[] = {
-      {.piece = 1, .strength = 1, .text = TEXT("Servono per volare.")},
-      {.piece = 2, .strength = 1, .text = TEXT("\xc8 il marito della regina.")},
+      {.about = PIECE(1), .strength = 1, .text = TEXT("Servono per volare.")},
+      {.about = PIECE(2), .strength = 1, .text = TEXT("\xc8 il marito della regina.")},
   };
   rebus_PuzzleOrBadPuzzle made = rebus_Puzzle_new(
       (rebus_RawPieceSlice){stairs, 6}, (rebus_Bytes)TEXT("Salire le scale"), (rebus_RawHintSlice){stairs_hints, 2});
@@ -97,7 +103,7 @@ static void a_hint_in_latin_1_is_refused_and_other_sessions_go_on(void) {
   EXPECT(made.failed.kind == rebus_BadPuzzle_hint_not_utf8 && made.failed.hint_not_utf8 == 1);
 
   rebus_Reply reply = rebus_Session_help(&session);
-  EXPECT(reply.kind == rebus_Reply_hint && reply.hint.piece == 3);
+  EXPECT(is_about_piece(&reply, 3));
   expect_guess(&session, "drago volante", rebus_Reply_answer);
   rebus_drop_Reply(&reply);
   rebus_drop_Session(&session);
@@ -118,7 +124,7 @@ static void the_first_text_that_isnt_utf8_is_named(const char *bad) {
       its_pieces[i] = (rebus_RawPiece){.kind = kind, .text = {(uint8_t *)texts[i], sizes[i], 0}};
     }
     for (int i = 0; i < 3; i++) {
-      its_hints[i] = (rebus_RawHint){.piece = 1, .text = {(uint8_t *)texts[3 + i], sizes[3 + i], 0}};
+      its_hints[i] = (rebus_RawHint){.about = PIECE(1), .text = {(uint8_t *)texts[3 + i], sizes[3 + i], 0}};
     }
 
     rebus_Bytes phrase = {(uint8_t *)texts[2], sizes[2]};
@@ -153,7 +159,7 @@ static char *huge_text(const char *filler, const char *end) {
 
 static rebus_PuzzleOrBadPuzzle dragon_with_huge_hint(const char *filler, const char *end) {
   char *text = huge_text(filler, end);
-  rebus_RawHint hint = {.piece = 1, .text = {(uint8_t *)text, strlen(text), 0}};
+  rebus_RawHint hint = {.about = PIECE(1), .text = {(uint8_t *)text, strlen(text), 0}};
   rebus_PuzzleOrBadPuzzle made = rebus_Puzzle_new((rebus_RawPieceSlice){pieces, 6}, (rebus_Bytes)TEXT("Drago volante"),
                                                   (rebus_RawHintSlice){&hint, 1});
   free(text);
