@@ -92,6 +92,7 @@ No index in the library's own code is out of range.
 Random games are also refereed against the rules, by code that shares nothing with the library.
 
 ## What's left to the author
-Nothing can check what a hint means, so the check for spoilers has two limits.
+Nothing can check what a hint means, so the check for spoilers has three limits.
 - An innocent hint is refused if it happens to have a short phrase's letters in a row, as "Che cosa li fa volare?" has those of "Sali", or its words in order. Such a hint needs rewording.
-- Any other disguise is the author's to catch, such as the phrase backward or in other words. So is a hint that talks about another piece.
+- A hint about a word is refused if it has that word whole. Even an innocent use of a short word needs rewording, as "Precede le cose" does in a hint about "le".
+- Any other disguise is the author's to catch, such as the phrase backward or in other words. So is a hint that talks about another piece or word.

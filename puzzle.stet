@@ -49,6 +49,8 @@ pub type BadPuzzle =
   | not_divided_afresh
   // This hint is about a position at which the phrase has no word.
   | hint_without_word(Size)
+  // This hint has the word that it's about, whole, though it doesn't spell the answer.
+  | hint_has_its_word(Size)
 
 // A checked rebus. It never changes, so any number of threads can start sessions from one.
 pub type Puzzle {
@@ -81,6 +83,11 @@ pub type Puzzle {
   // **No spoiler.**
   claim every hint in @hints { not Reading.of_words(hint.text).contains(@second.letters) }
   claim every hint in @hints { not Reading.of_words(hint.text).has_in_order(@second) }
+  claim every hint in @hints {
+    if hint.about is :word(word) {
+      not Reading.of_words(hint.text).has_part(@second.at(@second.parts[word]))
+    }
+  }
 
 // Checks a rebus. `pieces` is its first reading, and `phrase` is its answer. It takes bytes, since
 // a Str or a Text that wasn't UTF-8 would stop the call and abort the server.
@@ -163,6 +170,7 @@ pub fn Puzzle.of_texts(pieces: [Piece], phrase: Str, hints: [Hint]) -> Puzzle fa
       is_in_rebus(hint.about, pieces, Reading.of_words(phrase))
         and not is_invisible(hint.text)
         and not spells_answer(hint.text, Reading.of_words(phrase))
+        and not has_its_word(hint, Reading.of_words(phrase))
     }
 
   spec first_words = words_of_each(pieces).flat_map(words => words.part_list())
@@ -191,6 +199,11 @@ pub fn Puzzle.of_texts(pieces: [Piece], phrase: Str, hints: [Hint]) -> Puzzle fa
     spells_answer(hints[index].text, Reading.of_words(phrase))
   }
 
+  claim if fails :hint_has_its_word(index) {
+    has_its_word(hints[index], Reading.of_words(phrase))
+      and not spells_answer(hints[index].text, Reading.of_words(phrase))
+  }
+
   first = first_reading(pieces)
   second = Reading.of_words(phrase)
   if not pieces.any(piece => piece.kind is :pictured) { fail :no_pictures }
@@ -209,6 +222,7 @@ pub fn Puzzle.of_texts(pieces: [Piece], phrase: Str, hints: [Hint]) -> Puzzle fa
 
     if is_invisible(hint.text) { fail :blank_hint(index) }
     if spells_answer(hint.text, second) { fail :hint_spells_answer(index) }
+    if has_its_word(hint, second) { fail :hint_has_its_word(index) }
   }
 
   piece_words = words_of_each(pieces)
@@ -237,6 +251,12 @@ fn spells_answer(hint: Str, phrase: Reading) -> Bool {
 
   written = Reading.of_words(hint)
   written.contains(phrase.letters) or written.contains_in_order(phrase)
+}
+
+fn has_its_word(hint: Hint, phrase: Reading) -> Bool {
+  hint.about is :word(position)
+    and phrase.part(position) is some(word)
+    and Reading.of_words(hint.text).has_part(word)
 }
 
 fn words_of_each(pieces: [Piece]) -> List<Reading> {

@@ -218,3 +218,33 @@ test "a hint about a word has its text checked as one about a picture does" {
   expect stairs_with_word_hint(2, " ") fails :blank_hint(0)
   expect stairs_with_word_hint(2, [0xc8]) fails :hint_not_utf8(0)
 }
+
+test "a hint about a word can't have that word whole" {
+  text = each("Le SCÀLE mobili", "sotto-scale", "sca\u{ad}le")
+  expect stairs_with_word_hint(2, text) fails :hint_has_its_word(0)
+  expect stairs_with_word_hint(1, "Precede le cose") fails :hint_has_its_word(0)
+}
+
+test "a hint may have its word's letters in other words, or another word of the phrase" {
+  expect stairs_with_word_hint(1, each("Articolo plurale", "L, E", "Prima di scale")) succeeds
+}
+
+test "a hint about a word is refused just when it has the word at that position" (
+  phrase_words: [Word; 3],
+  hint_words: [Word; 2],
+) {
+  // No hint has the last word, so none spells the answer.
+  phrase = phrase_words.map(word => Text(word.plain)).join(" ") + " sole"
+  position = each(0..3)
+  text = hint_words.map(word => Text(word.fancy)).join(" ")
+  hints = [
+    Hint { about: :piece(0), strength: 1, text },
+    Hint { about: :word(position), strength: 1, text },
+  ]
+
+  if hint_words.has(phrase_words[position]) {
+    expect rebus_of(phrase.replace(" ", ""), phrase, hints) fails :hint_has_its_word(1)
+  } else {
+    expect rebus_of(phrase.replace(" ", ""), phrase, hints) succeeds
+  }
+}

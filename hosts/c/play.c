@@ -120,6 +120,9 @@ static _Noreturn void refuse(rebus_BadPuzzle problem) {
   case rebus_BadPuzzle_hint_without_word:
     fprintf(stderr, "play: hint %" PRId64 " is about a word that the phrase doesn't have\n", problem.hint_without_word + 1);
     break;
+  case rebus_BadPuzzle_hint_has_its_word:
+    fprintf(stderr, "play: hint %" PRId64 " has the word that it's about\n", problem.hint_has_its_word + 1);
+    break;
   }
   exit(1);
 }
