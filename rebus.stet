@@ -60,8 +60,9 @@ pub type Session {
   found: List<Bool>,
   // For each of the puzzle's hints.
   given: List<Bool>,
-  // The piece that a guess last came close to.
-  last_near_miss: Size? = none,
+  // The piece, and the word, whose near miss was last asked about.
+  last_near_piece: Size? = none,
+  last_near_word: Size? = none,
   ending: Ending? = none,
   // Every guess that was judged.
   guesses: ProofOnly<List<Reading>> = proof_only([]),
@@ -99,7 +100,8 @@ pub type Session {
   claim every method except [guess] {
     @known == old @known
       and @found == old @found
-      and @last_near_miss == old @last_near_miss
+      and @last_near_piece == old @last_near_piece
+      and @last_near_word == old @last_near_word
       and identical(@guesses, old @guesses)
   }
   claim every method except [help] { @given == old @given }
@@ -111,8 +113,8 @@ export fn Session.new(puzzle: Puzzle) -> Session {
   claim identical(result.puzzle, puzzle) and result.ending is none and not result.given.has(true)
 
   // **Fair credit.** Nothing has been guessed, and every picture and word is left to find.
-  claim result.guesses.size == 0 and result.last_near_miss is none
-  claim not result.found.has(true)
+  claim result.guesses.size == 0 and not result.found.has(true)
+  claim result.last_near_piece is none and result.last_near_word is none
   claim every piece, span in puzzle.first.parts {
     result.knows(span) == (puzzle.kinds[piece] is :printed)
   }
@@ -213,8 +215,10 @@ export fn Session.guess(edit self, typed: [u8]) -> Reply fails BadGuess {
   claim if succeeds and @ending is none and typed.utf8() is some(text) {
     question_in(result) is some(question)
       and @is_worth_asking(question, Reading.of_words(text))
-      and @last_near_miss
-        == if question is :almost_piece(piece) { some(piece) } else { old @last_near_miss }
+      and @last_near_piece
+        == if question is :almost_piece(piece) { some(piece) } else { old @last_near_piece }
+      and @last_near_word
+        == if question is :almost_word(word) { some(word) } else { old @last_near_word }
   }
 
   claim fails == (old @ending is none and typed.utf8() is none)
@@ -243,7 +247,8 @@ export fn Session.guess(edit self, typed: [u8]) -> Reply fails BadGuess {
   @add_solved(edit pieces, pictures_within(@puzzle, words))
 
   next = @next_question(guess)
-  if next is :almost_piece(piece) { @last_near_miss = piece }
+  if next is :almost_piece(piece) { @last_near_piece = piece }
+  if next is :almost_word(word) { @last_near_word = word }
   if pieces.is_empty() and words.is_empty() { return :question(next) }
   :confirmation(Confirmation { pieces, words, next })
 }
@@ -477,8 +482,8 @@ fn Session.rank(self, index: Size) -> (Int, Bool, Bool, Int) {
 
   hint = @puzzle.hints[index]
   (span, was_near) = match hint.about {
-    :piece(piece) => (@puzzle.first.parts[piece], @last_near_miss is some(last) and last == piece)
-    :word(word) => (@puzzle.second.parts[word], false)
+    :piece(piece) => (@puzzle.first.parts[piece], @last_near_piece is some(last) and last == piece)
+    :word(word) => (@puzzle.second.parts[word], @last_near_word is some(last) and last == word)
   }
 
   (hint.strength, hint.about is :word(_), not was_near, @unknown_letters(span))

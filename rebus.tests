@@ -435,3 +435,25 @@ test "a wording is given for each place of a word that's twice in the phrase" {
   var session = Session.new(rebus_of("PI ano PI ano", "Piano piano", hints))
   session.expect_hints(hints)
 }
+
+test "help follows a near miss of a word" {
+  var session = session_with_both_kinds()
+  expect session.guess("ali re esca") == confirms([1, 2, 4], :regroup(0))
+  expect session.guess("salite") == :question(:almost_word(0))
+  session.expect_hints([verb_hint, steps_hint, article_hint])
+  expect session.help() == :question(:out_of_word_hints(0))
+}
+
+test "near misses of a word and of a picture are remembered separately" {
+  var session = session_with_both_kinds()
+  expect session.guess("salite") == :question(:almost_word(0))
+  expect session.guess("pesca") == :question(:almost_piece(4))
+  session.expect_hints([hook_hint, verb_hint, steps_hint])
+}
+
+test "help follows the latest near miss of a word that was asked about" {
+  var session = session_with_both_kinds()
+  for guess in ["scala", "salite"] { _ = session.guess(guess) }
+  expect session.guess("scala pesca") == :question(:almost_piece(4))
+  session.expect_hints([hook_hint, verb_hint, steps_hint])
+}

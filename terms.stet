@@ -74,7 +74,10 @@ spec fn Session.wins_every_tie(self, hint: Int) -> Bool {
 }
 
 spec fn Session.was_last_near(self, subject: Subject) -> Bool {
-  subject is :piece(piece) and @last_near_miss is some(missed) and missed == piece
+  match subject {
+    :piece(piece) => @last_near_piece is some(missed) and missed == piece
+    :word(word) => @last_near_word is some(missed) and missed == word
+  }
 }
 
 spec fn Session.letters_left(self, subject: Subject) -> Int {
