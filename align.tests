@@ -34,7 +34,8 @@ test "a word that's pictured twice is right in both places" {
 }
 
 fn words_in(puzzle: Puzzle, guess: Str) -> List<Size> {
-  right_words(puzzle, Reading.of_words(guess))
+  nothing = List.filled(puzzle.second.parts.size, false)
+  right_words(puzzle, Reading.of_words(guess), nothing, nothing)
 }
 
 test "a word of the phrase is right only if it's whole" {

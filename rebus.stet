@@ -60,6 +60,9 @@ pub type Session {
   found: List<Bool>,
   // For each of the puzzle's hints.
   given: List<Bool>,
+  // For each word of the phrase, whether a hint about it was given. It saves a guess from searching
+  // the hints.
+  hinted: List<Bool>,
   // The piece, and the word, whose near miss was last asked about.
   last_near_piece: Size? = none,
   last_near_word: Size? = none,
@@ -68,7 +71,10 @@ pub type Session {
   guesses: ProofOnly<List<Reading>> = proof_only([]),
 }
   claim @known.size == @puzzle.first.letters.size and @given.size == @puzzle.hints.size
-  claim @found.size == @puzzle.second.parts.size
+  claim @found.size == @puzzle.second.parts.size and @hinted.size == @found.size
+  claim every word, is_hinted in @hinted {
+    is_hinted == any index, hint in @puzzle.hints { @given[index] and hint.about == :word(word) }
+  }
   // Printed letters are never left to solve.
   claim every piece, span in @puzzle.first.parts {
     if @puzzle.kinds[piece] is :printed { @knows(span) }
@@ -125,7 +131,8 @@ export fn Session.new(puzzle: Puzzle) -> Session {
   }
 
   found = List.filled(puzzle.second.parts.size, false)
-  Session { puzzle, known, found, given: List.filled(puzzle.hints.size, false) }
+  hinted = List.filled(puzzle.second.parts.size, false)
+  Session { puzzle, known, found, given: List.filled(puzzle.hints.size, false), hinted }
 }
 
 // Answers a guess, which may be a picture's word, a part of either reading, or the whole phrase.
@@ -178,7 +185,7 @@ export fn Session.guess(edit self, typed: [u8]) -> Reply fails BadGuess {
   claim if succeeds and @ending is none and typed.utf8() is some(text) {
     every word in 0..@puzzle.second.parts.size {
       (result is :confirmation(right) and right.words.has(word))
-        == align.has_word(@puzzle, Reading.of_words(text), word)
+        == align.has_word(@puzzle, Reading.of_words(text), old @found, old @hinted, word)
     }
   }
 
@@ -229,7 +236,7 @@ export fn Session.guess(edit self, typed: [u8]) -> Reply fails BadGuess {
 
   unsolved_before = @unsolved()
   var pieces = align.right_pieces(@puzzle, guess)
-  words = align.right_words(@puzzle, guess)
+  words = align.right_words(@puzzle, guess, @found, @hinted)
   @guesses = proof_only(@guesses + [guess])
   learn_parts(edit @known, @puzzle.first, pieces)
   learn_parts(edit @known, @puzzle.second, words)
@@ -296,6 +303,7 @@ export fn Session.help(edit self) -> Reply {
   if @ending is some(ending) { return @answer(ending) }
   chosen = @smallest_useful_hint() else return :question(@question_without_hints())
   @given[chosen] = true
+  if @puzzle.hints[chosen].about is :word(word) { @hinted[word] = true }
   :hint(@puzzle.hints[chosen])
 }
 

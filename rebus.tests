@@ -395,6 +395,9 @@ test "hints of both kinds come gentlest first, and pictures before words" {
   session.expect_hints([hook_hint, steps_hint, verb_hint, fish_hint, article_hint])
   expect session.help() == :question(:out_of_hints(1))
   expect session.unfound() == [0, 1, 2]
+  expect session.guess("le") == confirms([], :what_is(1), words: [1])
+  _ = session.give_up()
+  expect session.unfound() == [0, 2]
 }
 
 test "a word whose pictures are solved still gets its hint, before words with more left to find" {
@@ -456,4 +459,34 @@ test "help follows the latest near miss of a word that was asked about" {
   for guess in ["scala", "salite"] { _ = session.guess(guess) }
   expect session.guess("scala pesca") == :question(:almost_piece(4))
   session.expect_hints([hook_hint, verb_hint, steps_hint])
+}
+
+test "a printed word is confirmed alone once an earlier guess has found a word next to it" {
+  var session = session_with_both_kinds()
+  expect session.guess("le") == :question(:what_is(1))
+  expect session.guess("scale le") == confirms([], :what_is(1), words: [2])
+  expect session.guess("le") == confirms([4], :what_is(1), words: [1])
+  expect session.guess("salire") == confirms([1, 2], :write_phrase, words: [0])
+  expect session.help() == :question(:write_phrase)
+  expect session.guess("forse salire le scale")
+    == confirms([1, 2, 4], :write_phrase, words: [0, 1, 2])
+  expect session.unfound() == []
+  expect session.guess("salire le scale") == stairs_answer(:found)
+}
+
+test "hints about anything else don't let a printed word be confirmed alone" {
+  wings_hint = Hint { about: :piece(1), strength: 1, text: "Volano." }
+  var session = Session.new(stairs([wings_hint, steps_hint, verb_hint, article_hint]))
+  session.expect_hints([wings_hint, steps_hint, verb_hint])
+  expect session.guess("le") == :question(:what_is(1))
+}
+
+test "a printed word that's twice in the phrase is confirmed alone only where something led to it" {
+  hint = Hint { about: :word(0), strength: 1, text: "Un articolo." }
+  var session = Session.new(rebus_of("LE M ore E LE P ere", "Le more e le pere", [hint]))
+  session.expect_hints([hint])
+  expect session.guess("le") == confirms([], :what_is(2), words: [0])
+  _ = session.guess("pere")
+  expect session.guess("le, poi e") == confirms([], :what_is(2), words: [0, 3])
+  expect session.guess("e") == confirms([], :what_is(2), words: [2])
 }

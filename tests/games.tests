@@ -97,6 +97,29 @@ fn Referee.has_seen(self, piece: Int) -> Bool {
   true
 }
 
+// Returns the words of the phrase that a guess with these words should have confirmed.
+fn Referee.earned_words(self, typed: [Text]) -> List<Size> {
+  var earned = List<Size>()
+  for index, word in @rebus.words {
+    is_printed = @rebus.pieces.has(Piece { kind: :printed, text: word })
+    is_hinted = @given.any(hint => hint.about == :word(index))
+    may_stand_alone = not is_printed or is_hinted or @found.has(index - 1) or @found.has(index + 1)
+    if (may_stand_alone and typed.has(word))
+        or @has_pair(typed, index - 1)
+        or @has_pair(typed, index) {
+      earned.push(index)
+    }
+  }
+
+  earned
+}
+
+// Whether a guess has this word of the phrase, followed by the next.
+fn Referee.has_pair(self, typed: [Text], first: Int) -> Bool {
+  0 <= first < @rebus.words.size - 1
+    and " {typed.join(" ")} ".contains(" {@rebus.words[first]} {@rebus.words[first + 1]} ")
+}
+
 fn Referee.judge_question(self, question: Question) {
   match question {
     :what_is(piece) | :almost_piece(piece) | :out_of_hints(piece) => { expect @is_open(piece) }
@@ -129,6 +152,7 @@ fn Referee.ask_for_help(edit self, edit session: Session) {
 // Types `text`, whose plain words are `words`, and returns whether that ended the game.
 fn Referee.guess(edit self, edit session: Session, text: Str, words: [Text]) -> Bool {
   @typed.push(words.join(""))
+  earned = @earned_words(words)
   reply = session.guess(text)
   expect (reply is :answer(_)) == (words == @rebus.words)
   match reply {
@@ -140,11 +164,15 @@ fn Referee.guess(edit self, edit session: Session, text: Str, words: [Text]) -> 
     :confirmation(right) => {
       expect right.pieces.all(piece => @has_seen(piece))
       expect right.words.all(word => words.has(@rebus.words[word]))
+      expect right.words == earned
       for piece in right.pieces { @confirmed.add(piece) }
       for word in right.words { @found.add(word) }
       @judge_question(right.next)
     }
-    :question(question) => @judge_question(question)
+    :question(question) => {
+      expect earned.is_empty()
+      @judge_question(question)
+    }
     :hint(_) => panic("nobody asked for a hint")
   }
 
