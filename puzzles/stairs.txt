@@ -13,3 +13,7 @@ hint 1 Pensa a che cosa serve quel verme.
 hint 2 Il pescatore la mette sull'amo.
 hint 3 È una "pesca" senza l'iniziale.
 printed LE
+word 1 1 È un verbo di moto.
+word 1 3 È il contrario di scendere.
+word 2 3 È un articolo plurale.
+word 3 2 Hanno i gradini.

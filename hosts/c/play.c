@@ -52,6 +52,17 @@ static void add_picture_hint(Source *source, const char *rest) {
   add_hint(source, (rebus_Subject){.kind = rebus_Subject_piece, .piece = (int64_t)source->piece_count - 1}, rest);
 }
 
+// The line is "word POSITION STRENGTH TEXT", and it counts the phrase's words from 1.
+static void add_word_hint(Source *source, const char *rest) {
+  char *end;
+  long long position = strtoll(rest, &end, 10);
+  if (end == rest || *end != ' ') quit("a word's hint needs a position, a strength and a text: ", rest);
+
+  // Taking 1 from the lowest number would overflow. The library refuses any that's negative.
+  int64_t word = position < 0 ? position : position - 1;
+  add_hint(source, (rebus_Subject){.kind = rebus_Subject_word, .word = word}, end + 1);
+}
+
 static const char *after(const char *line, const char *prefix) {
   return strncmp(line, prefix, strlen(prefix)) == 0 ? line + strlen(prefix) : NULL;
 }
@@ -67,6 +78,7 @@ static Source read_source(const char *path) {
     if ((rest = after(line, "printed "))) add_piece(&source, rebus_PieceKind_printed, rest);
     else if ((rest = after(line, "pictured "))) add_piece(&source, rebus_PieceKind_pictured, rest);
     else if ((rest = after(line, "hint "))) add_picture_hint(&source, rest);
+    else if ((rest = after(line, "word "))) add_word_hint(&source, rest);
     else if ((rest = after(line, "phrase ")) && !source.phrase.data) source.phrase = copy_text(rest);
     else if (line[0] && line[0] != '#') quit("unexpected line: ", line);
   }

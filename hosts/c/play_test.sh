@@ -30,16 +30,20 @@ About [3]: Guarda che cosa porta in testa.
 [3] is "re". What does [2] show?
 About [2]: Non conta l'uccello, ma una sua parte.
 [2] is "ali". [3] is "re". [5] is "esca". You have every piece. Divide their letters afresh: what is word 1?
-I have no more hints. What is word 1?
+About word 1: È un verbo di moto.
 Solved: Salire le scale
 END
 
-game 'r\350\nali\000re\n?\n?\n?\n?\n!\n' <<'END'
+game 'r\350\nali\000re\n?\n?\n?\n?\n?\n?\n?\n?\n!\n' <<'END'
 I can only read UTF-8.
 [2] is "ali". [3] is "re". What does [5] show?
 About [5]: Pensa a che cosa serve quel verme.
+About word 1: È un verbo di moto.
 About [5]: Il pescatore la mette sull'amo.
+About word 3: Hanno i gradini.
 About [5]: È una "pesca" senza l'iniziale.
+About word 1: È il contrario di scendere.
+About word 2: È un articolo plurale.
 I have no more hints. What does [5] show?
 The answer: Salire le scale
 END
@@ -51,9 +55,10 @@ You're close to word 1. Could it be slightly different?
 [5] is "esca". You have word 2 of the phrase. You have word 3 of the phrase. What does [2] show?
 END
 
-game 'ali re esca\nsalire le scala\n?\nscale\n?\nsalire le scale\n' <<'END'
+game 'ali re esca\nsalire le scala\n?\n?\nscale\n?\nsalire le scale\n' <<'END'
 [2] is "ali". [3] is "re". [5] is "esca". You have every piece. Divide their letters afresh: what is word 1?
 [2] is "ali". [3] is "re". You have word 1 of the phrase. You have word 2 of the phrase. You're close to word 3. Could it be slightly different?
+About word 3: Hanno i gradini.
 I have no more hints. What is word 3?
 You have word 3 of the phrase. You have every word. Can you write the phrase alone, and in order?
 You have every word. Can you write the phrase alone, and in order?
@@ -73,3 +78,10 @@ refused "s/^pictured re/pictured r$(printf '\350')/" "piece 3 isn't UTF-8"
 refused "s/^phrase Salire/phrase Sal$(printf '\354')re/" "the phrase isn't UTF-8"
 refused "s/^hint 2 È/hint 2 $(printf '\310')/" "hint 4 isn't UTF-8"
 refused 's/^phrase .*/phrase S ali re L esca LE/' "the phrase isn't divided afresh"
+
+for position in 4 0 -1 99999999999999999999 -99999999999999999999; do
+  refused "s/^word 3/word $position/" "hint 11 is about a word that the phrase doesn't have"
+done
+refused 's/^word 3 .*/word 3 2 Le SCÀLE mobili/' "hint 11 has the word that it's about"
+refused 's/^word 3 .*/word tre 2 Gradini/' "a word's hint needs a position, a strength and a text: tre 2 Gradini"
+refused 's/^word 3 .*/word 3 Gradini/' 'a hint needs a strength and a text: Gradini'

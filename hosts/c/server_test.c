@@ -7,6 +7,7 @@
 
 #define TEXT(literal) {.data = (uint8_t *)literal, .size = sizeof literal - 1}
 #define PIECE(position) {.kind = rebus_Subject_piece, .piece = position}
+#define WORD(position) {.kind = rebus_Subject_word, .word = position}
 #define EXPECT(condition) ((condition) ? (void)0 : fail(__LINE__, #condition))
 
 static void fail(int line, const char *condition) {
@@ -157,9 +158,9 @@ static char *huge_text(const char *filler, const char *end) {
   return text;
 }
 
-static rebus_PuzzleOrBadPuzzle dragon_with_huge_hint(const char *filler, const char *end) {
+static rebus_PuzzleOrBadPuzzle dragon_with_huge_hint(rebus_Subject about, const char *filler, const char *end) {
   char *text = huge_text(filler, end);
-  rebus_RawHint hint = {.about = PIECE(1), .text = {(uint8_t *)text, strlen(text), 0}};
+  rebus_RawHint hint = {.about = about, .text = {(uint8_t *)text, strlen(text), 0}};
   rebus_PuzzleOrBadPuzzle made = rebus_Puzzle_new((rebus_RawPieceSlice){pieces, 6}, (rebus_Bytes)TEXT("Drago volante"),
                                                   (rebus_RawHintSlice){&hint, 1});
   free(text);
@@ -167,13 +168,15 @@ static rebus_PuzzleOrBadPuzzle dragon_with_huge_hint(const char *filler, const c
 }
 
 static void a_huge_hint_is_read_to_its_end(const char *filler) {
-  rebus_PuzzleOrBadPuzzle made = dragon_with_huge_hint(filler, " drago non volante");
+  rebus_PuzzleOrBadPuzzle made = dragon_with_huge_hint((rebus_Subject)PIECE(1), filler, " drago non volante");
   EXPECT(made.kind == rebus_PuzzleOrBadPuzzle_failed && made.failed.kind == rebus_BadPuzzle_hint_spells_answer);
-  made = dragon_with_huge_hint(filler, "\xc8");
+  made = dragon_with_huge_hint((rebus_Subject)PIECE(1), filler, "\xc8");
   EXPECT(made.kind == rebus_PuzzleOrBadPuzzle_failed && made.failed.kind == rebus_BadPuzzle_hint_not_utf8);
-  made = dragon_with_huge_hint(filler, " drago");
+  made = dragon_with_huge_hint((rebus_Subject)PIECE(1), filler, " drago");
   EXPECT(made.kind == rebus_PuzzleOrBadPuzzle_ok);
   rebus_drop_Puzzle(&made.ok);
+  made = dragon_with_huge_hint((rebus_Subject)WORD(0), filler, " drago");
+  EXPECT(made.kind == rebus_PuzzleOrBadPuzzle_failed && made.failed.kind == rebus_BadPuzzle_hint_has_its_word);
 }
 
 static void a_huge_guess_is_read_to_its_end(const char *filler) {
@@ -184,7 +187,10 @@ static void a_huge_guess_is_read_to_its_end(const char *filler) {
   expect_guess(&session, text, rebus_Reply_confirmation);
   rebus_IntList unsolved = rebus_Session_unsolved(&session);
   EXPECT(unsolved.size == 2 && unsolved.data[0] == 1 && unsolved.data[1] == 5);
+  rebus_IntList unfound = rebus_Session_unfound(&session);
+  EXPECT(unfound.size == 2 && unfound.data[0] == 0 && unfound.data[1] == 1);
 
+  rebus_drop_IntList(&unfound);
   rebus_drop_IntList(&unsolved);
   rebus_drop_Session(&session);
   rebus_drop_Puzzle(&puzzle);
