@@ -1,5 +1,5 @@
 # Rebus Hint Keeper
-A library for a puzzle server in C. It compares a solver's guesses with the hidden pieces of an Italian rebus, and chooses the smallest useful hint about a piece that's still unsolved.
+A library for a puzzle server in C. It compares a solver's guesses with the hidden pieces of an Italian rebus, and chooses the smallest useful hint about a piece that's still unsolved, or a word of the phrase that's still unfound.
 
 A rebus has two readings of the same letters. In the first, printed letters alternate with pictured words, as in **S** *ali* *re* **L** *esca* **LE**. The second divides them afresh, into *Salire le scale*. The server keeps the pictures, the connections and the clock.
 
@@ -21,20 +21,23 @@ About [5]: Pensa a che cosa serve quel verme.
 [2] is "ali". [3] is "re". You have word 1 of the phrase. What does [5] show?
 > esca
 [5] is "esca". You have every piece. Divide their letters afresh: what is word 2?
+> ?
+About word 3: Hanno i gradini.
 > salire le scale
 Solved: Salire le scale
 ```
+In a puzzle's file, `hint STRENGTH TEXT` is about the picture above it, and `word POSITION STRENGTH TEXT` is about a word of the phrase, counting from 1.
 
 ## Calling it
 Start from hosts/c/play.c, which makes most of these calls and handles every reply. The build writes dist/c/rebus.h, which documents each type. To ship the library, build it with `release` in place of `build`.
 
 | Call | What it does |
 |-|-|
-| `rebus_Puzzle_new(pieces, phrase, hints)` | Checks a rebus, or says what's wrong with it. Each hint has a pictured piece, a strength (lower is gentler) and a text. |
+| `rebus_Puzzle_new(pieces, phrase, hints)` | Checks a rebus, or says what's wrong with it. Each hint is `about` a pictured piece or a word of the phrase, and has a strength (lower is gentler) and a text. |
 | `rebus_Puzzle_diagram(&puzzle)` | Gives the length of each word of the phrase. |
 | `rebus_Session_new(&puzzle, &session)` | Starts one solver's attempt. |
 | `rebus_Session_guess(&session, bytes)` | Replies with a confirmation, a question, or the answer if this was it. A guess may be a picture's word, or any part of either reading. |
-| `rebus_Session_help(&session)` | Replies with a hint, or with a question if no hint could help. |
+| `rebus_Session_help(&session)` | Replies with a hint, whose `about` says which kind it is, or with a question if no hint could help. |
 | `rebus_Session_give_up(&session)` | Replies with the answer. |
 | `rebus_Session_unsolved(&session)` | Lists the pictured pieces that are left. |
 | `rebus_Session_unfound(&session)` | Lists the words of the phrase that no guess has confirmed. |
@@ -53,25 +56,26 @@ These hold for every rebus and every series of calls that return. They start fro
 
 **The rebus**
 - If any of its texts isn't UTF-8, it's refused for the first of them, before any other fault.
-- Otherwise it's accepted exactly when its readings have the same letters in order but not the same words, it has a picture, every piece has a letter, and every hint is about a picture, isn't blank, and has neither all the phrase's letters in a row nor all its words in order. A refusal names a real fault, and says that the phrase isn't divided afresh only if there's no other.
+- Otherwise it's accepted exactly when its readings have the same letters in order but not the same words, it has a picture, every piece has a letter, and every hint is about a picture or a word of the phrase, isn't blank, and doesn't have all the phrase's letters in a row, all its words in order, or the whole word of the phrase that it's about. A refusal names a real fault. It says that a hint has its own word only if that hint doesn't spell the answer, and that the phrase isn't divided afresh only if there's no other fault.
 - A session plays the author's own pieces, with their kinds, and the author's phrase and hints. The diagram has the length of each of that phrase's words.
 
 **Credit**
-- At the start, every picture is unsolved. A printed piece never is.
+- At the start, every picture is unsolved and every word is unfound. A printed piece is never unsolved.
 - Until the session ends, writing a picture's word anywhere in a guess, as one whole word or several, solves that piece. A solved piece stays solved.
 - A picture is never solved before its letters are written: either one guess had them all in a row, or each of them belongs to a word of the phrase that some guess had whole. Which other guesses with those letters earn it is only tested, such as that "salire" has *ali* and "alibi" doesn't.
+- A word is found just when a reply confirms it or the answer is found, and never before some guess had it whole. It stays found. Help and giving up find none.
 
 **The reply to a guess**
-- Unless it's the answer, it confirms every piece that the guess solved, every picture that its confirmed words cover, and none but solved pictures. It confirms exactly those words of the phrase that the guess has whole, with a right word beside any that's also printed. Their letters count as known from then on, and no letter becomes known unless its piece or its word is confirmed. Both lists are in order, with no repeats.
-- Its question is about a near miss of an unsolved piece if there's one, or else a near miss of a word with an unknown letter, or else the first unsolved piece. It asks for the letters to be divided afresh only when every piece is solved.
-- A word that's itself a piece, one of another piece's words or a word of the phrase is never a near miss. How near any other has to be is only tested.
+- Unless it's the answer, it confirms every piece that the guess solved, every picture that its confirmed words cover, and none but solved pictures. It confirms exactly those words of the phrase that the guess has whole, with a right word beside any that's also printed, unless a word next to it was found before that guess or a hint about it was given. Their letters count as known from then on, and no letter becomes known unless its piece or its word is confirmed. Both lists are in order, with no repeats.
+- Its question is about the first unsolved piece that it nearly has, or else the first unfound word that it nearly has, or else the first unsolved piece. Failing those, it asks for the letters to be divided afresh and names the first unfound word, or with every word found, asks for the phrase alone.
+- A word that's itself a piece or a word of the phrase is never a near miss. One of a piece's words can only be near a piece or a word with just that piece's letters. How near any other has to be is only tested.
 - A guess fails only if it isn't UTF-8, and then it changes nothing.
 
 **Hints**
-- Every hint is one of the author's, exactly as written, and is about a picture that isn't solved. Only a request for help gets one.
-- No two hints with the same wording are given for one piece. Which texts have the same wording is only tested.
-- No hint is given while a gentler one could help, so hints never get gentler as a session goes on. Until the session ends, a request for help gets a hint whenever one could help.
-- Between hints of equal strength, the piece of the latest near miss comes first, then the piece with the fewest unknown letters, and then the author's order.
+- Every hint is one of the author's, exactly as written, and is about a picture that isn't solved or a word that isn't found. Only a request for help gets one.
+- No two hints with the same wording are given for one piece, or for one word. Which texts have the same wording is only tested.
+- No hint is given while a gentler one of either kind could help, so hints never get gentler as a session goes on. Until the session ends, a request for help gets a hint whenever one could help.
+- Between hints of equal strength, pictures come before words. Within each kind, the one whose near miss was last asked about comes first, then the one with the fewest unknown letters, and then the author's order.
 
 **The answer**
 - The reply is the answer exactly when the session is over. Only giving up ends it, or a guess with the letters and words of the author's phrase, and such a guess always does.
@@ -84,7 +88,7 @@ No index in the library's own code is out of range.
 - That two hints have the same wording just when they differ only in white space at their ends, or in how an accent is encoded.
 - Which pieces a guess has right beyond their own words. Stretches of the rebus, and the placing of pieces in a nearly right attempt, are compared with full searches. What counts as an attempt, and as a longer word in a piece's place, is tried on examples, on random first readings, and on random attempts with other words around them.
 - That a confirmation repeats a solved piece that the guess spells, and no piece that the guess has nothing to do with.
-- How near a miss has to be, and that the first of several is asked about.
+- How near a miss has to be.
 - That checking a rebus returns, whatever bytes it's given.
 - Which fault is named if a rebus has several of the other kinds, and the letter at which two readings are said to differ.
 - The C callers, which run under AddressSanitizer in test/hosts.sh, with several threads sharing a puzzle.
