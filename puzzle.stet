@@ -254,6 +254,10 @@ fn spells_answer(hint: Str, phrase: Reading) -> Bool {
 }
 
 fn has_its_word(hint: Hint, phrase: Reading) -> Bool {
+  claim result == any index, span in phrase.parts {
+    hint.about == :word(index) and Reading.of_words(hint.text).has_part(phrase.at(span))
+  }
+
   hint.about is :word(position)
     and phrase.part(position) is some(word)
     and Reading.of_words(hint.text).has_part(word)
