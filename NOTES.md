@@ -1,12 +1,18 @@
 # Notes
 
+## Open question
+- **May the last hidden word be shown?** Showing every word that's neither found nor shown would give away the full answer, which SPEC.md and rule 4 forbid. So the last such word is kept back, and the request gets the reply that help would get. That holds whether the other words were shown or found, so a solver who lacks just one word isn't shown it, and nor is the word of a one-word phrase. Showing it would need an exception to rule 4.
+
 ## Rules that must always hold
 1. **Same letters.** I'm only given a rebus whose two readings have exactly the same letters in order, ignoring spaces, punctuation and accents.
 2. **No wasted hint.** I never get a hint about a piece that I've solved or a word that I've found, or the same hint twice.
 3. **Gentle first.** I never get a hint of either kind while a gentler one could help me, and I'm never refused one while any could.
-4. **No spoiler.** I see the full answer only when I've found it or given up. I never get a hint that has all the phrase's words in order, or all its letters in a row.
+4. **No spoiler.** I see the full answer only when I've found it or given up. I never get a hint that has all the phrase's words in order, or all its letters in a row. I'm never shown the only word that I've neither found nor been shown.
 5. **Fair credit.** A piece counts as solved when I've written its word, and never before I've written its letters. It then stays solved. A word of the phrase is never found before I've written it whole, and then stays found.
 6. **No fatal text.** Whatever bytes an author's texts hold, I get a rebus or a refusal that names a real fault, and my server goes on.
+7. **Hints before words.** I'm never shown a word while one of the author's hints could help me.
+8. **No wasted word.** I'm never shown a word that I've found, or that I've been shown before.
+9. **No free credit.** Being shown a word never solves a picture or finds a word for me.
 
 ## Reading text
 - Case is ignored too. Digits count as letters.
@@ -24,9 +30,9 @@ The examples are for "S ali re L esca LE", which is "Salire le scale".
 - A piece is right if whole words of the guess spell a stretch of the rebus that includes it. "ali" and "salire" have *ali*, and "alibi" doesn't. A word that's pictured twice is solved in both places.
 - It's also right if it stands in its place in an attempt at the whole rebus, as *ali* does in "salite le scale". An attempt has all the printed letters in order, and about half of its letters are in right pieces. A longer word in a piece's place, such as "pesca", isn't right, unless its other letters just fill the place of a neighbor, as the "te" of "salite" does.
 - A guess with every printed piece as a word of its own, such as "S a mare L esca LE", is taken as the first reading, where a piece inside a wrong word is never right. That doesn't apply if the phrase itself has all those words, or nothing is printed.
-- A word of the phrase is confirmed if the guess has it whole. One that's also a printed piece, such as "le", or a word of one, needs a right word beside it, unless a word next to it in the phrase was found before that guess, or a hint about it was given.
+- A word of the phrase is confirmed if the guess has it whole. One that's also a printed piece, such as "le", or a word of one, needs a right word beside it, unless a word next to it in the phrase was found before that guess, a hint about it was given, or it was shown.
 - A word is found once a guess confirms it. Knowing its letters doesn't find it, and nor does a hint. Finding the answer finds every word, and giving up finds none.
-- Words go by position. If a printed word is twice in the phrase, a hint or a found neighbor only counts for the one in that place.
+- Words go by position. If a printed word is twice in the phrase, a hint, being shown or a found neighbor only counts for the one in that place.
 - Copying printed letters can earn credit, since the solver may have meant them. A printed "TE" solves a pictured "tè", and two printed words that are neighbors in the phrase, such as "E LA", confirm each other.
 - A piece is also solved once confirmed words cover all its letters, even from separate guesses.
 - A confirmation repeats what a guess has right even if it was known. A piece that lies across words is listed by the guess that completes it, and by any later one that has all those words. Pieces and words are listed in the rebus's order. A guess never gets a hint.
@@ -45,3 +51,9 @@ The examples are for "S ali re L esca LE", which is "Salire le scale".
 - Hints about different pieces or words are never the same. Two for one piece, or for one word, are the same if they differ only in white space at their ends, or in whether an accent is encoded with its letter or after it. Any other difference makes two hints, even of case, punctuation or a character that can't be seen. White space is Unicode's, so it includes a no-break space but not a zero-width one.
 - A hint that's listed twice doesn't get the rebus refused. Of those that are the same, only the gentlest is given, or the first listed among equals, exactly as the author wrote it.
 - A hint may name its own piece, but only a guess solves one. The library makes up no hints of its own.
+
+## Showing a word
+- A request to be shown a word gets a hint while one could help, just as a request for help would, and that hint is used up.
+- Otherwise it shows the first word of the phrase that's neither found nor shown, unless that's the only one. With no word to show, it gets the reply that help would get. A plain request for help never shows a word.
+- The reply has the word's position, and its letters in lower case and without accents. A word that's twice in the phrase is shown once for each place.
+- The solver still has to write a shown word, and questions go on naming it. Until it's found, its letters count toward no picture, and it does nothing for its neighbors.
