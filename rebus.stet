@@ -38,6 +38,13 @@ pub data Confirmation {
   next: Question,
 }
 
+// A word of the phrase that the solver is shown, and still has to write.
+pub data ShownWord {
+  position: Size,
+  // In lower case, and without accents.
+  letters: Text,
+}
+
 pub type Ending = found | gave_up
 pub data Answer { phrase: Text, ending: Ending }
 
@@ -47,6 +54,8 @@ pub type Reply =
   | hint(Hint)
   // The session is over, and every later call gets this reply again.
   | answer(Answer)
+  // Only `show_word` gets this reply.
+  | shown_word(ShownWord)
 
 // Why a guess can't be read. The session is left as it was.
 pub type BadGuess = not_utf8
@@ -58,6 +67,8 @@ pub type Session {
   known: List<Bool>,
   // For each word of the phrase, whether a guess has confirmed it.
   found: List<Bool>,
+  // For each word of the phrase, whether the solver was shown it.
+  shown: List<Bool>,
   // For each of the puzzle's hints.
   given: List<Bool>,
   // For each word of the phrase, whether a hint about it was given. It saves a guess from searching
@@ -72,6 +83,7 @@ pub type Session {
 }
   claim @known.size == @puzzle.first.letters.size and @given.size == @puzzle.hints.size
   claim @found.size == @puzzle.second.parts.size and @hinted.size == @found.size
+  claim @shown.size == @found.size
   claim every word, is_hinted in @hinted {
     is_hinted == any index, hint in @puzzle.hints { @given[index] and hint.about == :word(word) }
   }
@@ -110,7 +122,7 @@ pub type Session {
       and @last_near_word == old @last_near_word
       and identical(@guesses, old @guesses)
   }
-  claim every method except [help] { @given == old @given }
+  claim every method except [help, show_word] { @given == old @given }
   // **No spoiler.** Only a guess or giving up ends a session.
   claim every method except [guess, give_up] { @ending == old @ending }
 
@@ -131,8 +143,9 @@ export fn Session.new(puzzle: Puzzle) -> Session {
   }
 
   found = List.filled(puzzle.second.parts.size, false)
+  shown = List.filled(puzzle.second.parts.size, false)
   hinted = List.filled(puzzle.second.parts.size, false)
-  Session { puzzle, known, found, given: List.filled(puzzle.hints.size, false), hinted }
+  Session { puzzle, known, found, shown, given: List.filled(puzzle.hints.size, false), hinted }
 }
 
 // Answers a guess, which may be a picture's word, a part of either reading, or the whole phrase.
@@ -292,7 +305,7 @@ export fn Session.help(edit self) -> Reply {
     :question(:out_of_hints(piece)) => @is_first_unsolved(piece)
     :question(:out_of_word_hints(word)) => @has_every_piece() and @is_first_unfound(word)
     :question(:write_phrase) => @has_every_piece() and @has_every_word()
-    :question(_) | :confirmation(_) => false
+    :question(_) | :confirmation(_) | :shown_word(_) => false
     :hint(_) | :answer(_) => true
   }
 
@@ -305,6 +318,18 @@ export fn Session.help(edit self) -> Reply {
   @given[chosen] = true
   if @puzzle.hints[chosen].about is :word(word) { @hinted[word] = true }
   :hint(@puzzle.hints[chosen])
+}
+
+// Answers a request to be shown a word. That's the first one that's neither found nor shown, once
+// no hint could help. The last such word is never shown, since it would complete the answer. With
+// no word to show, the reply is the one that `help` gives.
+export fn Session.show_word(edit self) -> Reply {
+  reply = @help()
+  if reply is not :question(_) { return reply }
+  position = @word_to_show() else return reply
+  @shown[position] = true
+  letters = Text.from_chars(@puzzle.second.at(@puzzle.second.parts[position]))
+  :shown_word(ShownWord { position, letters })
 }
 
 // Ends the session, and reveals the answer.
@@ -495,6 +520,18 @@ fn Session.rank(self, index: Size) -> (Int, Bool, Bool, Int) {
   }
 
   (hint.strength, hint.about is :word(_), not was_near, @unknown_letters(span))
+}
+
+// Returns the first word that's neither found nor shown, if another would be left after it.
+fn Session.word_to_show(self) -> Size? {
+  var first: Size? = none
+  for word, is_found in @found {
+    if is_found or @shown[word] { continue }
+    if first is not none { return first }
+    first = word
+  }
+
+  none
 }
 
 fn Session.next_question(self, guess: Reading) -> Question {

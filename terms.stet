@@ -109,7 +109,7 @@ spec fn question_in(reply: Reply) -> Question? {
   match reply {
     :confirmation(right) => right.next
     :question(question) => question
-    :hint(_) | :answer(_) => none
+    :hint(_) | :answer(_) | :shown_word(_) => none
   }
 }
 

@@ -145,7 +145,7 @@ fn Referee.ask_for_help(edit self, edit session: Session) {
       expect useful.is_empty()
       @judge_question(question)
     }
-    :confirmation(_) | :answer(_) => panic("help should give a hint or a question")
+    :confirmation(_) | :answer(_) | :shown_word(_) => panic("help should give a hint or a question")
   }
 }
 
@@ -173,7 +173,7 @@ fn Referee.guess(edit self, edit session: Session, text: Str, words: [Text]) -> 
       expect earned.is_empty()
       @judge_question(question)
     }
-    :hint(_) => panic("nobody asked for a hint")
+    :hint(_) | :shown_word(_) => panic("nobody asked for help")
   }
 
   expect @open_pieces().all(piece => not words.has(@rebus.pieces[piece].text))

@@ -216,6 +216,10 @@ static void say(const Source *source, const rebus_Reply *reply) {
   case rebus_Reply_hint:
     show_hint(&reply->hint);
     break;
+  case rebus_Reply_shown_word:
+    printf("Word %" PRId64 " is \"%.*s\".\n", reply->shown_word.position + 1, (int)reply->shown_word.letters.size,
+           reply->shown_word.letters.data);
+    break;
   case rebus_Reply_answer:
     printf("%s: %.*s\n", reply->answer.ending == rebus_Ending_found ? "Solved" : "The answer",
            (int)reply->answer.phrase.size, reply->answer.phrase.data);
