@@ -65,13 +65,13 @@ fn is_spelled(rebus: [Char], piece: Span, guess: Reading) -> Bool {
   false
 }
 
-// Returns the words of the phrase that a guess has, in order. For each word, `found` and `hinted`
-// say whether it was found before this guess, and whether a hint about it was given.
-pub fn right_words(puzzle: Puzzle, guess: Reading, found: [Bool], hinted: [Bool]) -> List<Size> {
-  require found.size == puzzle.second.parts.size, hinted.size == found.size
+// Returns the words of the phrase that a guess has, in order. For each word, `found` and `helped`
+// say whether it was found before this guess, and whether it was shown or had a hint.
+pub fn right_words(puzzle: Puzzle, guess: Reading, found: [Bool], helped: [Bool]) -> List<Size> {
+  require found.size == puzzle.second.parts.size, helped.size == found.size
   claim is_rising(result)
   claim every word in 0..puzzle.second.parts.size {
-    result.has(word) == has_word(puzzle, guess, found, hinted, word)
+    result.has(word) == has_word(puzzle, guess, found, helped, word)
   }
 
   claim every word in result {
@@ -81,18 +81,18 @@ pub fn right_words(puzzle: Puzzle, guess: Reading, found: [Bool], hinted: [Bool]
   var right = List<Size>()
   for index, word in puzzle.second.parts {
     invariant every seen in 0..index {
-      if has_word(puzzle, guess, found, hinted, seen) { right.has(seen) }
+      if has_word(puzzle, guess, found, helped, seen) { right.has(seen) }
     }
 
     // Copying the LE from a picture shouldn't tell anyone that the phrase has the word "le".
     needs_context =
-      is_printed(puzzle, puzzle.second.at(word)) and not has_lead(found, hinted, index)
+      is_printed(puzzle, puzzle.second.at(word)) and not has_lead(found, helped, index)
     for position, typed in guess.parts {
       if guess.at(typed) != puzzle.second.at(word) { continue }
       if not needs_context or shares_a_neighbor(puzzle.second, index, guess, position) {
         // This is the position that `has_word` asks for. The proof is slow without it.
         prove are_same(puzzle.second, index, guess, position)
-          and has_word(puzzle, guess, found, hinted, index)
+          and has_word(puzzle, guess, found, helped, index)
         right.push(index)
         break
       }
@@ -103,12 +103,12 @@ pub fn right_words(puzzle: Puzzle, guess: Reading, found: [Bool], hinted: [Bool]
 }
 
 // Whether the guess has this word of the phrase whole, with a right word beside it if it could have
-// been copied from the picture, and neither a hint nor a found word led to it.
+// been copied from the picture, and neither help nor a found word led to it.
 pub spec fn has_word(
   puzzle: Puzzle,
   guess: Reading,
   found: [Bool],
-  hinted: [Bool],
+  helped: [Bool],
   word: Int,
 ) -> Bool {
   phrase = puzzle.second
@@ -118,7 +118,7 @@ pub spec fn has_word(
       and (puzzle.first.at(span) == wanted or puzzle.piece_words[piece].has_part(wanted))
   }
 
-  was_led = hinted.get(word) == true or found.get(word - 1) == true or found.get(word + 1) == true
+  was_led = helped.get(word) == true or found.get(word - 1) == true or found.get(word + 1) == true
   any position in 0..guess.parts.size {
     are_same(phrase, word, guess, position)
       and (not is_on_show
@@ -144,10 +144,10 @@ fn is_printed(puzzle: Puzzle, word: [Char]) -> Bool {
 }
 
 // Whether the solver had more than the print to lead them to this word.
-fn has_lead(found: [Bool], hinted: [Bool], word: Size) -> Bool {
-  require word < hinted.size, hinted.size == found.size
+fn has_lead(found: [Bool], helped: [Bool], word: Size) -> Bool {
+  require word < helped.size, helped.size == found.size
 
-  hinted[word] or (word > 0 and found[word - 1]) or (word + 1 < found.size and found[word + 1])
+  helped[word] or (word > 0 and found[word - 1]) or (word + 1 < found.size and found[word + 1])
 }
 
 fn shares_a_neighbor(phrase: Reading, index: Size, guess: Reading, position: Size) -> Bool {

@@ -71,9 +71,9 @@ pub type Session {
   shown: List<Bool>,
   // For each of the puzzle's hints.
   given: List<Bool>,
-  // For each word of the phrase, whether a hint about it was given. It saves a guess from searching
-  // the hints.
-  hinted: List<Bool>,
+  // For each word of the phrase, whether it was shown or a hint about it was given. It saves a
+  // guess from searching the hints.
+  helped: List<Bool>,
   // The piece, and the word, whose near miss was last asked about.
   last_near_piece: Size? = none,
   last_near_word: Size? = none,
@@ -82,10 +82,12 @@ pub type Session {
   guesses: ProofOnly<List<Reading>> = proof_only([]),
 }
   claim @known.size == @puzzle.first.letters.size and @given.size == @puzzle.hints.size
-  claim @found.size == @puzzle.second.parts.size and @hinted.size == @found.size
+  claim @found.size == @puzzle.second.parts.size and @helped.size == @found.size
   claim @shown.size == @found.size
-  claim every word, is_hinted in @hinted {
-    is_hinted == any index, hint in @puzzle.hints { @given[index] and hint.about == :word(word) }
+  claim every word, is_helped in @helped {
+    is_helped
+      == (@shown[word]
+        or any index, hint in @puzzle.hints { @given[index] and hint.about == :word(word) })
   }
   // Printed letters are never left to solve.
   claim every piece, span in @puzzle.first.parts {
@@ -144,8 +146,8 @@ export fn Session.new(puzzle: Puzzle) -> Session {
 
   found = List.filled(puzzle.second.parts.size, false)
   shown = List.filled(puzzle.second.parts.size, false)
-  hinted = List.filled(puzzle.second.parts.size, false)
-  Session { puzzle, known, found, shown, given: List.filled(puzzle.hints.size, false), hinted }
+  helped = List.filled(puzzle.second.parts.size, false)
+  Session { puzzle, known, found, shown, given: List.filled(puzzle.hints.size, false), helped }
 }
 
 // Answers a guess, which may be a picture's word, a part of either reading, or the whole phrase.
@@ -198,7 +200,7 @@ export fn Session.guess(edit self, typed: [u8]) -> Reply fails BadGuess {
   claim if succeeds and @ending is none and typed.utf8() is some(text) {
     every word in 0..@puzzle.second.parts.size {
       (result is :confirmation(right) and right.words.has(word))
-        == align.has_word(@puzzle, Reading.of_words(text), old @found, old @hinted, word)
+        == align.has_word(@puzzle, Reading.of_words(text), old @found, old @helped, word)
     }
   }
 
@@ -249,7 +251,7 @@ export fn Session.guess(edit self, typed: [u8]) -> Reply fails BadGuess {
 
   unsolved_before = @unsolved()
   var pieces = align.right_pieces(@puzzle, guess)
-  words = align.right_words(@puzzle, guess, @found, @hinted)
+  words = align.right_words(@puzzle, guess, @found, @helped)
   @guesses = proof_only(@guesses + [guess])
   learn_parts(edit @known, @puzzle.first, pieces)
   learn_parts(edit @known, @puzzle.second, words)
@@ -316,7 +318,7 @@ export fn Session.help(edit self) -> Reply {
   if @ending is some(ending) { return @answer(ending) }
   chosen = @smallest_useful_hint() else return :question(@question_without_hints())
   @given[chosen] = true
-  if @puzzle.hints[chosen].about is :word(word) { @hinted[word] = true }
+  if @puzzle.hints[chosen].about is :word(word) { @helped[word] = true }
   :hint(@puzzle.hints[chosen])
 }
 
@@ -328,6 +330,7 @@ export fn Session.show_word(edit self) -> Reply {
   if reply is not :question(_) { return reply }
   position = @word_to_show() else return reply
   @shown[position] = true
+  @helped[position] = true
   letters = Text.from_chars(@puzzle.second.at(@puzzle.second.parts[position]))
   :shown_word(ShownWord { position, letters })
 }

@@ -578,3 +578,18 @@ test "the word that would complete the answer isn't shown, wherever it stands" {
   _ = session.guess("ali re esca, le scale")
   expect session.show_word() == :question(:out_of_word_hints(0))
 }
+
+test "a printed word is confirmed alone once it's shown, but not once its neighbor is" {
+  var session = Session.new(house())
+  expect session.show_word() == shows(0, "salire")
+  expect session.guess("le") == :question(:what_is(1))
+  expect session.show_word() == shows(1, "le")
+  expect session.guess("le") == confirms([], :what_is(1), words: [1])
+  expect session.guess("di") == :question(:what_is(1))
+}
+
+test "a printed word that's twice in the phrase is confirmed alone only where it was shown" {
+  var session = Session.new(rebus_of("LE M ore E LE P ere", "Le more e le pere"))
+  expect session.show_word() == shows(0, "le")
+  expect session.guess("le") == confirms([], :what_is(2), words: [0])
+}
