@@ -1,3 +1,4 @@
+import ./puzzle { Piece }
 import ./samples { dragon, rebus_of, stairs }
 
 fn confirms(take pieces: List<Size>, next: Question, take words: List<Size> = []) -> Reply {
@@ -592,4 +593,13 @@ test "a printed word that's twice in the phrase is confirmed alone only where it
   var session = Session.new(rebus_of("LE M ore E LE P ere", "Le more e le pere"))
   expect session.show_word() == shows(0, "le")
   expect session.guess("le") == confirms([], :what_is(2), words: [0])
+}
+
+test "a solver who types a shown word back finds it, whatever its letters" (text: Text) {
+  word = "{each("a", "È", "ß", "İ", "ǅ", "ᾼ", "한", "㎒", "½")}{text}"
+  pieces = [Piece { kind: :pictured, text: "{word} zwqx" }, Piece { kind: :printed, text: "J" }]
+  var session = Session.new(Puzzle.of_texts(pieces, "{word} zwqxj", []))
+  expect session.show_word() is :shown_word(shown)
+    and session.guess(shown.letters) is :confirmation(right)
+    and right.words.has(0)
 }

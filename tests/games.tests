@@ -2,7 +2,7 @@
 // been told. It shares no code with the library.
 
 import ../puzzle { Hint, Piece, PieceKind, Puzzle, Subject }
-import ../rebus { Question, Session }
+import ../rebus { Question, Reply, Session, ShownWord }
 
 // With so few syllables, pieces repeat and guesses often hit them.
 table Syllable | plain: Str | fancy: Str {
@@ -22,6 +22,7 @@ type Step =
   | name_piece(Position)
   | name_words(List<Position>)
   | help
+  | show_word
   | solve
   | give_up
 
@@ -58,6 +59,7 @@ type Referee {
   hints: List<Hint>,
   confirmed: Set<Int> = Set(),
   found: Set<Int> = Set(),
+  shown: Set<Int> = Set(),
   given: List<Hint> = [],
   // Each guess's letters, without its spaces.
   typed: List<Text> = [],
@@ -102,8 +104,8 @@ fn Referee.earned_words(self, typed: [Text]) -> List<Size> {
   var earned = List<Size>()
   for index, word in @rebus.words {
     is_printed = @rebus.pieces.has(Piece { kind: :printed, text: word })
-    is_hinted = @given.any(hint => hint.about == :word(index))
-    may_stand_alone = not is_printed or is_hinted or @found.has(index - 1) or @found.has(index + 1)
+    is_helped = @shown.has(index) or @given.any(hint => hint.about == :word(index))
+    may_stand_alone = not is_printed or is_helped or @found.has(index - 1) or @found.has(index + 1)
     if (may_stand_alone and typed.has(word))
         or @has_pair(typed, index - 1)
         or @has_pair(typed, index) {
@@ -133,9 +135,13 @@ fn Referee.judge_question(self, question: Question) {
   }
 }
 
-fn Referee.ask_for_help(edit self, edit session: Session) {
-  useful = @hints.filter(hint => @needs_help_with(hint.about) and not @given.has(hint))
-  match session.help() {
+fn Referee.useful_hints(self) -> List<Hint> {
+  @hints.filter(hint => @needs_help_with(hint.about) and not @given.has(hint))
+}
+
+fn Referee.judge_help(edit self, reply: Reply) {
+  useful = @useful_hints()
+  match reply {
     :hint(hint) => {
       expect useful.has(hint) and useful.all(other => hint.strength <= other.strength)
       expect @given.all(earlier => earlier.strength <= hint.strength)
@@ -147,6 +153,22 @@ fn Referee.ask_for_help(edit self, edit session: Session) {
     }
     :confirmation(_) | :answer(_) | :shown_word(_) => panic("help should give a hint or a question")
   }
+}
+
+fn Referee.ask_for_word(edit self, edit session: Session) {
+  hidden = @open_words().filter(word => not @shown.has(word))
+  if @useful_hints().is_empty() and hidden.size > 1 {
+    expect session.show_word()
+      == :shown_word(ShownWord { position: hidden[0], letters: @rebus.words[hidden[0]] })
+    @shown.add(hidden[0])
+    return
+  }
+
+  // Otherwise it's a request for help, which is judged on a copy.
+  var twin = copy session
+  reply = twin.help()
+  @judge_help(reply)
+  expect session.show_word() == reply
 }
 
 // Types `text`, whose plain words are `words`, and returns whether that ended the game.
@@ -217,7 +239,8 @@ test "every reply of a random game keeps the rules" (
         words = positions.first_items(4).map(position => rebus.words[position % rebus.words.size])
         if referee.guess(edit session, words.join(" "), words) { return }
       }
-      :help => referee.ask_for_help(edit session)
+      :help => referee.judge_help(session.help())
+      :show_word => referee.ask_for_word(edit session)
       // Each ending is tried on a copy, so that the game goes on.
       :solve => {
         var winner = copy session, watcher = copy referee
@@ -228,6 +251,7 @@ test "every reply of a random game keeps the rules" (
         expect quitter.give_up() is :answer(answer)
           and answer.phrase == phrase
           and answer.ending is :gave_up
+        expect quitter.show_word() == quitter.give_up()
         expect quitter.unfound() == session.unfound()
       }
     }
