@@ -159,7 +159,7 @@ static void show_puzzle(const Source *source, const rebus_Puzzle *puzzle) {
   rebus_IntList diagram = rebus_Puzzle_diagram(puzzle);
   for (size_t i = 0; i < diagram.size; i++) printf("%s%" PRId64, i ? ", " : "= (", diagram.data[i]);
   rebus_drop_IntList(&diagram);
-  puts(")\nType a guess, ? for help, or ! to give up.");
+  puts(")\nType a guess, ? for help, ?? to be shown a word, or ! to give up.");
 }
 
 static void ask(rebus_Question question) {
@@ -234,6 +234,8 @@ static bool take_turn(const Source *source, rebus_Session *session, const char *
   rebus_Reply reply;
   if (size == 1 && line[0] == '?') {
     reply = rebus_Session_help(session);
+  } else if (size == 2 && line[0] == '?' && line[1] == '?') {
+    reply = rebus_Session_show_word(session);
   } else if (size == 1 && line[0] == '!') {
     reply = rebus_Session_give_up(session);
   } else {

@@ -10,7 +10,7 @@ game() {
   printf "$1" | "$play" puzzles/stairs.txt > "$work/printed"
   {
     echo 'S [2] [3] L [5] LE = (6, 2, 5)'
-    echo 'Type a guess, ? for help, or ! to give up.'
+    echo 'Type a guess, ? for help, ?? to be shown a word, or ! to give up.'
     cat
   } | diff - "$work/printed"
 }
@@ -62,6 +62,21 @@ About word 3: Hanno i gradini.
 I have no more hints. What is word 3?
 You have word 3 of the phrase. You have every word. Can you write the phrase alone, and in order?
 You have every word. Can you write the phrase alone, and in order?
+Solved: Salire le scale
+END
+
+game 'ali re esca\n??\n??\n??\n??\n?\n???\n??\r\n??\n??\nle\nsalire le scale\n' <<'END'
+[2] is "ali". [3] is "re". [5] is "esca". You have every piece. Divide their letters afresh: what is word 1?
+About word 1: È un verbo di moto.
+About word 3: Hanno i gradini.
+About word 1: È il contrario di scendere.
+About word 2: È un articolo plurale.
+I have no more hints. What is word 1?
+You have every piece. Divide their letters afresh: what is word 1?
+Word 1 is "salire".
+Word 2 is "le".
+I have no more hints. What is word 1?
+You have word 2 of the phrase. You have every piece. Divide their letters afresh: what is word 1?
 Solved: Salire le scale
 END
 

@@ -39,12 +39,20 @@ static void expect_guess(rebus_Session *session, const char *text, int reply_kin
   rebus_drop_Reply(&judged.ok);
 }
 
+static void expect_first_word(rebus_Session *session, const char *letters) {
+  rebus_Reply reply = rebus_Session_show_word(session);
+  EXPECT(reply.kind == rebus_Reply_shown_word && reply.shown_word.position == 0);
+  EXPECT(reply.shown_word.letters.size == strlen(letters));
+  EXPECT(memcmp(reply.shown_word.letters.data, letters, strlen(letters)) == 0);
+  rebus_drop_Reply(&reply);
+}
+
 static bool is_about_piece(const rebus_Reply *reply, int piece) {
   return reply->kind == rebus_Reply_hint && reply->hint.about.kind == rebus_Subject_piece &&
          reply->hint.about.piece == piece;
 }
 
-// Solves a different piece in each game, and expects the hints for just the other two.
+// Solves a different piece in each game, and expects the hints for just the other two, and then a word.
 static void *play_games(void *puzzle) {
   for (int game = 0; game < 300; game++) {
     int solved = 1 + 2 * (game % 3);
@@ -57,6 +65,7 @@ static void *play_games(void *puzzle) {
       EXPECT(is_about_piece(&reply, piece));
       rebus_drop_Reply(&reply);
     }
+    expect_first_word(&session, "drago");
     expect_guess(&session, "drago volante", rebus_Reply_answer);
     rebus_drop_Session(&session);
   }
@@ -197,6 +206,23 @@ static void a_huge_guess_is_read_to_its_end(const char *filler) {
   free(text);
 }
 
+static void a_huge_word_is_shown_whole(void) {
+  char *word = huge_text("ago", ""), *picture = huge_text("ago", "la"), *phrase = huge_text("AGO", " la");
+  rebus_RawPiece piece = {.kind = rebus_PieceKind_pictured, .text = {(uint8_t *)picture, strlen(picture), 0}};
+  rebus_PuzzleOrBadPuzzle made = rebus_Puzzle_new(
+      (rebus_RawPieceSlice){&piece, 1}, (rebus_Bytes){(uint8_t *)phrase, strlen(phrase)}, (rebus_RawHintSlice){hints, 0});
+  EXPECT(made.kind == rebus_PuzzleOrBadPuzzle_ok);
+  rebus_Session session;
+  rebus_Session_new(&made.ok, &session);
+  expect_first_word(&session, word);
+
+  rebus_drop_Session(&session);
+  rebus_drop_Puzzle(&made.ok);
+  free(phrase);
+  free(picture);
+  free(word);
+}
+
 int main(void) {
   solvers_share_a_puzzle();
   a_session_and_its_reply_outlive_their_sources();
@@ -208,4 +234,5 @@ int main(void) {
   a_huge_guess_is_read_to_its_end("ago");
   a_huge_guess_is_read_to_its_end("pagoda ");
   a_huge_guess_is_read_to_its_end("\u0301\u0323");  // Accents that have to be put in order.
+  a_huge_word_is_shown_whole();
 }
