@@ -109,6 +109,8 @@ pub type Session {
       }
     }
   }
+  // **No spoiler.** Some word of the phrase is never shown.
+  claim if @shown.has(true) { @shown.has(false) }
   // **Fair credit.** Nothing is forgotten, and an ending is final.
   claim every method {
     identical(@puzzle, old @puzzle)
@@ -117,6 +119,7 @@ pub type Session {
       and keeps(old @given, @given)
       and (old @ending is none or @ending == old @ending)
   }
+  // **No free credit.** Only a guess solves or finds anything.
   claim every method except [guess] {
     @known == old @known
       and @found == old @found
@@ -125,12 +128,14 @@ pub type Session {
       and identical(@guesses, old @guesses)
   }
   claim every method except [help, show_word] { @given == old @given }
+  claim every method except [show_word] { @shown == old @shown }
   // **No spoiler.** Only a guess or giving up ends a session.
   claim every method except [guess, give_up] { @ending == old @ending }
 
 // Starts a session. It has its own copy of the puzzle, so either may be freed first.
 export fn Session.new(puzzle: Puzzle) -> Session {
   claim identical(result.puzzle, puzzle) and result.ending is none and not result.given.has(true)
+  claim not result.shown.has(true)
 
   // **Fair credit.** Nothing has been guessed, and every picture and word is left to find.
   claim result.guesses.size == 0 and not result.found.has(true)
@@ -157,7 +162,7 @@ export fn Session.guess(edit self, typed: [u8]) -> Reply fails BadGuess {
   // **No spoiler.** The reply is the answer exactly when the session is over, and a guess ends it
   // exactly when it has the phrase's letters, divided into the phrase's words.
   claim if succeeds {
-    (result is :answer(_)) == (@ending is not none) and result is not :hint(_)
+    (result is :answer(_)) == (@ending is not none) and result is not :hint(_) | :shown_word(_)
   }
 
   claim if succeeds and result is :answer(answer) { @is_its_answer(answer) }
@@ -326,6 +331,43 @@ export fn Session.help(edit self) -> Reply {
 // no hint could help. The last such word is never shown, since it would complete the answer. With
 // no word to show, the reply is the one that `help` gives.
 export fn Session.show_word(edit self) -> Reply {
+  // **Hints before words.**
+  claim if result is :shown_word(_) {
+    every index in 0..@given.size { not (old self).could_help(index) }
+  }
+
+  // **No wasted word.** It's the first that was neither found nor shown, with the phrase's letters.
+  claim if result is :shown_word(word) {
+    (old self).is_first_hidden(word.position)
+      and word.letters.char_list() == @puzzle.second.at(@puzzle.second.parts[word.position])
+  }
+
+  // That word is remembered as shown, and no other.
+  claim every position, is_shown in @shown {
+    is_shown
+      == ((old @shown)[position] or (result is :shown_word(word) and word.position == position))
+  }
+
+  // **No spoiler.** The solver is left with a word that they've neither found nor been shown.
+  claim if result is :shown_word(_) {
+    any word in 0..@found.size { @is_hidden(word) }
+  }
+
+  claim (result is :answer(_)) == (@ending is not none)
+  claim if result is :answer(answer) { @is_its_answer(answer) }
+
+  // A word is only refused for a hint, the end of the session, or to keep the last one back.
+  claim if result is :question(_) { not @hides_two_words() }
+
+  // Any other reply comes from one request for help.
+  claim Session.help.calls.size == 1
+  claim result is :shown_word(_) or Session.help returned result
+
+  // A hint that it gets is used up, and no other.
+  claim if result is :hint(hint) { not @is_new(hint) }
+  claim @given.count(is_given => is_given)
+    == (old @given).count(is_given => is_given) + if result is :hint(_) { 1 } else { 0 }
+
   reply = @help()
   if reply is not :question(_) { return reply }
   position = @word_to_show() else return reply
@@ -527,8 +569,19 @@ fn Session.rank(self, index: Size) -> (Int, Bool, Bool, Int) {
 
 // Returns the first word that's neither found nor shown, if another would be left after it.
 fn Session.word_to_show(self) -> Size? {
+  claim if result is some(chosen) {
+    @is_first_hidden(chosen) and any later in chosen + 1..@found.size { @is_hidden(later) }
+  }
+
+  claim if result is none { not @hides_two_words() }
+
   var first: Size? = none
   for word, is_found in @found {
+    invariant if first is some(chosen) { chosen < word and @is_hidden(chosen) }
+    invariant every seen in 0..word {
+      if @is_hidden(seen) { first is some(chosen) and chosen == seen }
+    }
+
     if is_found or @shown[word] { continue }
     if first is not none { return first }
     first = word

@@ -154,6 +154,19 @@ spec fn Session.is_first_unfound(self, word: Int) -> Bool {
   0 <= word < @found.size and not @found[word] and every earlier in 0..word { @found[earlier] }
 }
 
+// Whether the solver has neither found this word nor been shown it.
+spec fn Session.is_hidden(self, word: Int) -> Bool {
+  0 <= word < @found.size and not @found[word] and not @shown[word]
+}
+
+spec fn Session.is_first_hidden(self, word: Int) -> Bool {
+  @is_hidden(word) and every earlier in 0..word { not @is_hidden(earlier) }
+}
+
+spec fn Session.hides_two_words(self) -> Bool {
+  any later in 0..@found.size { @is_hidden(later) and not @is_first_hidden(later) }
+}
+
 spec fn Session.has_every_piece(self) -> Bool {
   every span in @puzzle.first.parts { @knows(span) }
 }
