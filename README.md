@@ -1,5 +1,5 @@
 # Rebus Hint Keeper
-A library for a puzzle server in C. It compares a solver's guesses with the hidden pieces of an Italian rebus, and chooses the smallest useful hint about a piece that's still unsolved, or a word of the phrase that's still unfound.
+A library for a puzzle server in C. It compares a solver's guesses with the hidden pieces of an Italian rebus, and chooses the smallest useful hint about a piece that's still unsolved, or a word of the phrase that's still unfound. When the hints run out, a solver can ask to be shown a word.
 
 A rebus has two readings of the same letters. In the first, printed letters alternate with pictured words, as in **S** *ali* *re* **L** *esca* **LE**. The second divides them afresh, into *Salire le scale*. The server keeps the pictures, the connections and the clock.
 
@@ -12,7 +12,7 @@ dist/play puzzles/stairs.txt
 The solver's lines are marked here with `>`.
 ```text
 S [2] [3] L [5] LE = (6, 2, 5)
-Type a guess, ? for help, or ! to give up.
+Type a guess, ? for help, ?? to be shown a word, or ! to give up.
 > pesca
 You're close to [5]. Could it be a slightly different word?
 > ?
@@ -38,6 +38,7 @@ Start from hosts/c/play.c, which makes most of these calls and handles every rep
 | `rebus_Session_new(&puzzle, &session)` | Starts one solver's attempt. |
 | `rebus_Session_guess(&session, bytes)` | Replies with a confirmation, a question, or the answer if this was it. A guess may be a picture's word, or any part of either reading. |
 | `rebus_Session_help(&session)` | Replies with a hint, whose `about` says which kind it is, or with a question if no hint could help. |
+| `rebus_Session_show_word(&session)` | Replies as help does while a hint could help. Otherwise it replies with a `shown_word`, which has the position and plain letters of the first word that's neither found nor shown. The last such word is kept back, since it would complete the answer, and the reply is then help's. |
 | `rebus_Session_give_up(&session)` | Replies with the answer. |
 | `rebus_Session_unsolved(&session)` | Lists the pictured pieces that are left. |
 | `rebus_Session_unfound(&session)` | Lists the words of the phrase that no guess has confirmed. |
@@ -49,7 +50,7 @@ Start from hosts/c/play.c, which makes most of these calls and handles every rep
 - The same calls always get the same replies, so to restore a session, replay them.
 - There are no size limits. With the sample rebus, a guess takes a few microseconds, and one of a megabyte takes up to a quarter of a second and 90 MB. So limit the length of a line in the server, and the rate of guesses too, since a list of every noun would solve the pictures. A guess's work also grows with the square of the rebus's length, to 120 MB for one of 2,000 pieces.
 
-NOTES.md says how a rebus is checked, how guesses are judged, and how hints are chosen.
+NOTES.md says how a rebus is checked, how guesses are judged, how hints are chosen, and when a word is shown.
 
 ## What's proved
 These hold for every rebus and every series of calls that return. They start from the letters and words that a text is read as, and end at the reply that's handed to C. The claims are beside the code, and terms.stet defines the words that a session's claims use.
@@ -63,19 +64,25 @@ These hold for every rebus and every series of calls that return. They start fro
 - At the start, every picture is unsolved and every word is unfound. A printed piece is never unsolved.
 - Until the session ends, writing a picture's word anywhere in a guess, as one whole word or several, solves that piece. A solved piece stays solved.
 - A picture is never solved before its letters are written: either one guess had them all in a row, or each of them belongs to a word of the phrase that some guess had whole. Which other guesses with those letters earn it is only tested, such as that "salire" has *ali* and "alibi" doesn't.
-- A word is found just when a reply confirms it or the answer is found, and never before some guess had it whole. It stays found. Help and giving up find none.
+- A word is found just when a reply confirms it or the answer is found, and never before some guess had it whole. It stays found. Help, being shown a word and giving up find none.
 
 **The reply to a guess**
-- Unless it's the answer, it confirms every piece that the guess solved, every picture that its confirmed words cover, and none but solved pictures. It confirms exactly those words of the phrase that the guess has whole, with a right word beside any that's also printed, unless a word next to it was found before that guess or a hint about it was given. Their letters count as known from then on, and no letter becomes known unless its piece or its word is confirmed. Both lists are in order, with no repeats.
+- Unless it's the answer, it confirms every piece that the guess solved, every picture that its confirmed words cover, and none but solved pictures. It confirms exactly those words of the phrase that the guess has whole, with a right word beside any that's also printed, unless a word next to it was found before that guess, a hint about it was given, or it was shown. Their letters count as known from then on, and no letter becomes known unless its piece or its word is confirmed. Both lists are in order, with no repeats.
 - Its question is about the first unsolved piece that it nearly has, or else the first unfound word that it nearly has, or else the first unsolved piece. Failing those, it asks for the letters to be divided afresh and names the first unfound word, or with every word found, asks for the phrase alone.
 - A word that's itself a piece or a word of the phrase is never a near miss. One of a piece's words can only be near a piece or a word with just that piece's letters. How near any other has to be is only tested.
 - A guess fails only if it isn't UTF-8, and then it changes nothing.
 
 **Hints**
-- Every hint is one of the author's, exactly as written, and is about a picture that isn't solved or a word that isn't found. Only a request for help gets one.
+- Every hint is one of the author's, exactly as written, and is about a picture that isn't solved or a word that isn't found. Only a request for help or for a word gets one.
 - No two hints with the same wording are given for one piece, or for one word. Which texts have the same wording is only tested.
 - No hint is given while a gentler one of either kind could help, so hints never get gentler as a session goes on. Until the session ends, a request for help gets a hint whenever one could help.
 - Between hints of equal strength, pictures come before words. Within each kind, the one whose near miss was last asked about comes first, then the one with the fewest unknown letters, and then the author's order.
+
+**Showing a word**
+- A word is never shown while one of the author's hints could help, and only a request for a word gets one.
+- It's the first word that's neither found nor shown before, with that word's letters. Being shown it solves no picture, finds no word and makes no letter known.
+- After a word is shown, there's still another that's neither found nor shown. So no series of requests shows the whole phrase.
+- Until the session ends, a request shows a word whenever no hint could help and at least two words are neither found nor shown. Any other reply is the one that help gives, and a hint that it gets is used up.
 
 **The answer**
 - The reply is the answer exactly when the session is over. Only giving up ends it, or a guess with the letters and words of the author's phrase, and such a guess always does.
@@ -89,6 +96,7 @@ No index in the library's own code is out of range.
 - Which pieces a guess has right beyond their own words. Stretches of the rebus, and the placing of pieces in a nearly right attempt, are compared with full searches. What counts as an attempt, and as a longer word in a piece's place, is tried on examples, on random first readings, and on random attempts with other words around them.
 - That a confirmation repeats a solved piece that the guess spells, and no piece that the guess has nothing to do with.
 - How near a miss has to be.
+- That a shown word's letters, typed back, are read as that word.
 - That checking a rebus returns, whatever bytes it's given.
 - Which fault is named if a rebus has several of the other kinds, and the letter at which two readings are said to differ.
 - The C callers, which run under AddressSanitizer in test/hosts.sh, with several threads sharing a puzzle.
