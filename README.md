@@ -57,7 +57,13 @@ These hold for every rebus and every series of calls that return. They start fro
 
 **The rebus**
 - If any of its texts isn't UTF-8, it's refused for the first of them, before any other fault.
-- Otherwise it's accepted exactly when its readings have the same letters in order but not the same words, it has a picture, every piece has a letter, and every hint is about a picture or a word of the phrase, isn't blank, and doesn't have all the phrase's letters in a row, all its words in order, or the whole word of the phrase that it's about. A refusal names a real fault. It says that a hint has its own word only if that hint doesn't spell the answer, and that the phrase isn't divided afresh only if there's no other fault.
+- Otherwise it's accepted exactly when all of these hold:
+  - Its readings have the same letters in order, but not the same words.
+  - It has a picture, and every piece has a letter.
+  - Every hint is about a picture or a word of the phrase, and isn't blank.
+  - No one hint spells the answer, by having all the phrase's letters in a row or all its words in order.
+  - No hint about a word has that word whole.
+- A refusal names a real fault. It says that a hint has its own word only if that hint doesn't spell the answer, and that the phrase isn't divided afresh only if there's no other fault.
 - A session plays the author's own pieces, with their kinds, and the author's phrase and hints. The diagram has the length of each of that phrase's words.
 
 **Credit**
@@ -67,9 +73,11 @@ These hold for every rebus and every series of calls that return. They start fro
 - A word is found just when a reply confirms it or the answer is found, and never before some guess had it whole. It stays found. Help, being shown a word and giving up find none.
 
 **The reply to a guess**
-- Unless it's the answer, it confirms every piece that the guess solved, every picture that its confirmed words cover, and none but solved pictures. It confirms exactly those words of the phrase that the guess has whole, with a right word beside any that's also printed, unless a word next to it was found before that guess, a hint about it was given, or it was shown. Their letters count as known from then on, and no letter becomes known unless its piece or its word is confirmed. Both lists are in order, with no repeats.
-- Its question is about the first unsolved piece that it nearly has, or else the first unfound word that it nearly has, or else the first unsolved piece. Failing those, it asks for the letters to be divided afresh and names the first unfound word, or with every word found, asks for the phrase alone.
-- A word that's itself a piece or a word of the phrase is never a near miss. One of a piece's words can only be near a piece or a word with just that piece's letters. How near any other has to be is only tested.
+- Unless it's the answer, it confirms every piece that the guess solved, and every picture that its confirmed words cover. Every piece that it confirms is a solved picture.
+- It confirms exactly those words of the phrase that the guess has whole. But a word that's also printed needs a right word beside it, unless it was shown, a hint about it was given, or a word next to it was found before that guess.
+- The letters of whatever it confirms count as known from then on, and no others become known. Pieces and words are listed in order, with no repeats.
+- Its question is about the first unsolved piece that the guess nearly has, or else the first unfound word that the guess nearly has, or else the first unsolved piece. Failing those, it asks for the letters to be divided afresh and names the first unfound word. With every word found, it asks for the phrase alone.
+- A word that's itself a piece or a word of the phrase is never a near miss. One word of a longer piece, such as the "vino" of *di vino*, can only be a near miss of a piece or a word with just that piece's letters, such as "divino". How near a miss has to be is only tested.
 - A guess fails only if it isn't UTF-8, and then it changes nothing.
 
 **Hints**
@@ -81,7 +89,7 @@ These hold for every rebus and every series of calls that return. They start fro
 **Showing a word**
 - A word is never shown while one of the author's hints could help, and only a request for a word gets one.
 - It's the first word that's neither found nor shown before, with that word's letters. Being shown it solves no picture, finds no word and makes no letter known.
-- After a word is shown, there's still another that's neither found nor shown. So no series of requests shows the whole phrase.
+- After a word is shown, there's still another place in the phrase whose word is neither found nor shown. That word may be no secret, though: it may be printed, be named in a hint, or repeat a shown word, as in "Piano piano".
 - Until the session ends, a request shows a word whenever no hint could help and at least two words are neither found nor shown. Any other reply is the one that help gives, and a hint that it gets is used up.
 
 **The answer**
@@ -107,4 +115,4 @@ Random games are also refereed against the rules, by code that shares nothing wi
 Nothing can check what a hint means, so the check for spoilers has three limits.
 - An innocent hint is refused if it happens to have a short phrase's letters in a row, as "Che cosa li fa volare?" has those of "Sali", or its words in order. Such a hint needs rewording.
 - A hint about a word is refused if it has that word whole. Even an innocent use of a short word needs rewording, as "Precede le cose" does in a hint about "le".
-- Any other disguise is the author's to catch, such as the phrase backward or in other words. So is a hint that talks about another piece or word.
+- Any other disguise is the author's to catch, such as the phrase backward or in other words. So is a hint that talks about another piece or word. Each hint is checked by itself, so several hints, or a hint and the shown words, can give away the whole phrase between them.
