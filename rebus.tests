@@ -603,3 +603,61 @@ test "a solver who types a shown word back finds it, whatever its letters" (text
     and session.guess(shown.letters) is :confirmation(right)
     and right.words.has(0)
 }
+
+fn hint_about(piece: Int) -> Hint { Hint { about: :piece(piece), strength: 1, text: "Guarda." } }
+
+// Each picture has one hint.
+fn hinted_session(reading: Str, phrase: Str) -> Session {
+  pictures = Session.new(rebus_of(reading, phrase)).unsolved()
+  Session.new(rebus_of(reading, phrase, pictures.map(piece => hint_about(piece))))
+}
+
+test "a picture inside a word beside an attempt isn't solved, and still gets its hint" {
+  var session = hinted_session("DR ago V ola N tè", "Drago volante")
+  expect session.guess("drago volanti, {each("ovviamente", "certamente", "niente")}")
+    == confirms([1, 3], :almost_word(1), words: [0])
+  expect session.help() == :hint(hint_about(5))
+}
+
+test "a word beside an attempt earns what it would alone" {
+  var session = Session.new(dragon())
+  expect session.guess("drago volanti, secondo te?")
+    == confirms([1, 3, 5], :almost_word(1), words: [0])
+}
+
+test "an attempt keeps a picture though a word beside it has the next one's letters" {
+  var session = hinted_session("CA sera re", "Case rare")
+  expect session.guess("case rade, {each("credo", "direi", "mi pare")}")
+    == confirms([1], :almost_word(1), words: [0])
+  expect session.help() == :hint(hint_about(2))
+
+  session = hinted_session("CA sera re", "Case rare")
+  expect session.guess("case dare") == confirms([2], :almost_word(1), words: [0])
+}
+
+test "an attempt keeps a picture though the word before it is a printed piece" {
+  tailor = rebus_of("E lega N te S arto", "Elegante sarto", [hint_about(1)])
+  var session = Session.new(tailor)
+  expect session.guess("è eleganti sarto") == confirms([1, 5], :almost_word(0), words: [1])
+  expect session.help() == :question(:out_of_hints(3))
+
+  session = Session.new(tailor)
+  expect session.guess("è eleganti sarti") == confirms([1], :almost_piece(5))
+
+  session = Session.new(stairs())
+  expect session.guess("s salite le scale") == confirms([1, 4], :almost_word(0), words: [1, 2])
+}
+
+test "only its own word solves both places of a word that's pictured twice" {
+  fresh = hinted_session("S ali re E S cende re", "Salire e scendere")
+  var session = copy fresh
+  expect session.guess("salire e scendete, credo")
+    == confirms([1, 2, 5], :almost_word(2), words: [0, 1])
+  expect session.help() == :hint(hint_about(6))
+
+  session = copy fresh
+  expect session.guess("salire") == confirms([1, 2], :what_is(5), words: [0])
+
+  session = copy fresh
+  expect session.guess("re") == confirms([2, 6], :what_is(1))
+}
