@@ -114,6 +114,26 @@ test "other words around an attempt don't cost it a piece" {
   expect right_in(rebus_of("S ali re", "Salire"), each("salite", "salite, no?")) == [1]
 }
 
+test "a word beside an attempt doesn't mend its printed letters, or make half of it right" {
+  expect right_in(stairs(), "{each("salite le scala", "salitelescala")}, male") == []
+  expect right_in(rebus_of("S ali re", "Salire"), "salite, {each("credo", "penso")}") == []
+}
+
+test "printed pieces beside an attempt don't make it a first reading" {
+  expect right_in(rebus_of("CA sera re", "Case rare"), each("ca case rade", "case rade, ca")) == [1]
+  expect right_in(rebus_of("E lega nte", "Elegante"), "ma è eleganti") == [1]
+}
+
+test "a picture's word in a full first reading isn't an attempt, though it would be alone" {
+  climb = rebus_of("S ali re", "Salire")
+  expect right_in(climb, each("salita", "S salita")) == [1]
+  expect right_in(climb, each("S salita re", "è S salita re")) == [2]
+}
+
+test "each of two attempts has its own pieces" {
+  expect right_in(stairs(), "salite le scale o sapore le scale") == [1, 2, 4]
+}
+
 test "an attempt needs every printed letter" {
   expect right_in(stairs(), "valite le scale") == [4]
   expect right_in(stairs(), each("salite te scale", "salite le scala")) == []

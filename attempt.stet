@@ -2,6 +2,7 @@
 // word, such as the wings in "salite le scale" for "S ali re L esca LE".
 
 import ./letters { Reading, Span }
+import ./locate
 import ./puzzle { PieceKind, Puzzle }
 
 // A piece, and where its letters are in the guess.
@@ -21,30 +22,45 @@ spec fn Placement.is_true_of(self, rebus: Reading, guess: [Char]) -> Bool {
     and guess[@in_guess.start..@in_guess.end] == rebus.at(rebus.parts[@piece])
 }
 
-// Returns the pieces that stand in their places, or none of them if the guess isn't an attempt at
-// the whole rebus.
+// Returns the pieces that stand in their places, or none of them if the guess has no attempt at the
+// whole rebus.
 pub fn pieces_in_place(puzzle: Puzzle, guess: Reading) -> List<Size> {
-  claim every piece in result {
-    piece < puzzle.first.parts.size
-      and guess.has_in_a_row(puzzle.first.at(puzzle.first.parts[piece]))
-  }
+  claim every piece in result { has_letters_of(puzzle.first, piece, guess) }
 
   // This couldn't pass `is_attempt`, and leaving now keeps a huge guess from needing a huge table.
   if guess.letters.size > 3 * puzzle.first.letters.size { return [] }
 
-  // A solver who writes out the first reading is naming pictures, so "tavola" isn't "ola". That
-  // can only be told from a try at the phrase if the phrase doesn't look the same.
-  if copies_print(puzzle, guess) and not copies_print(puzzle, puzzle.second) { return [] }
+  runs = locate.plain_attempts(puzzle.second, guess)
+  if runs.is_empty() { return judge(puzzle, guess, guess.letters.size) }
 
-  placed = place(puzzle, guess)
-  if not is_attempt(puzzle, guess, placed) { return [] }
+  var pieces = List<Size>()
+  for run in runs {
+    if names_a_picture(puzzle, guess, run) { continue }
+    for piece in judge(puzzle, guess.excerpt(run), guess.letters.size) { pieces.push_unique(piece) }
+  }
+
+  pieces
+}
+
+// Returns the pieces that stand in their places in these words, if they're an attempt. Of the rest
+// of the guess it's only told the size, so no letter there can earn or cost a piece.
+fn judge(puzzle: Puzzle, words: Reading, guess_size: Size) -> List<Size> {
+  claim every piece in result { has_letters_of(puzzle.first, piece, words) }
+
+  if is_first_reading(puzzle, words) { return [] }
+  placed = place(puzzle, words)
+  if not is_attempt(puzzle, placed, guess_size) { return [] }
 
   var in_place = List<Size>()
   for index, placement in placed {
-    if is_in_place(puzzle.first, guess, placed, index) { in_place.push(placement.piece) }
+    if is_in_place(puzzle.first, words, placed, index) { in_place.push(placement.piece) }
   }
 
   in_place
+}
+
+spec fn has_letters_of(rebus: Reading, piece: Size, text: Reading) -> Bool {
+  piece < rebus.parts.size and text.has_in_a_row(rebus.at(rebus.parts[piece]))
 }
 
 // Letters that are joined to a piece have to be just enough for its missing neighbors. Otherwise
@@ -70,6 +86,36 @@ fn is_in_place(rebus: Reading, guess: Reading, placed: [Placement], index: Size)
   false
 }
 
+// A solver who writes out the first reading is naming pictures, so "tavola" isn't "ola". That can
+// only be told from a try at the phrase if the phrase doesn't look the same.
+fn is_first_reading(puzzle: Puzzle, text: Reading) -> Bool {
+  copies_print(puzzle, text) and not copies_print(puzzle, puzzle.second)
+}
+
+// Whether this run is one word of a first reading that has a word for each piece. So for
+// "S ali re", the "salita" of "S salita re" is no attempt, though it would be alone.
+fn names_a_picture(puzzle: Puzzle, guess: Reading, run: Span) -> Bool {
+  word = guess.parts.find(run) else return false
+  if not is_first_reading(puzzle, guess) { return false }
+  for piece in 0..puzzle.kinds.size {
+    if has_word_per_piece(puzzle, guess, word - piece) { return true }
+  }
+
+  false
+}
+
+// Whether the words from `first` on could be one for each piece, with the printed ones copied.
+fn has_word_per_piece(puzzle: Puzzle, guess: Reading, first: Int) -> Bool {
+  require first <= guess.parts.size
+
+  for piece, span in puzzle.first.parts {
+    typed = guess.part(first + piece) else return false
+    if puzzle.kinds[piece] is :printed and typed != puzzle.first.at(span) { return false }
+  }
+
+  true
+}
+
 // Whether this text has all the printed pieces in order, as whole words.
 fn copies_print(puzzle: Puzzle, text: Reading) -> Bool {
   var rest = text.parts[..]
@@ -87,15 +133,15 @@ fn copies_print(puzzle: Puzzle, text: Reading) -> Bool {
   true
 }
 
-// An attempt has all the printed letters, and its pieces make up half of it and of the rebus, taken
-// together. In anything else, a short piece would too often turn up by chance.
-fn is_attempt(puzzle: Puzzle, guess: Reading, placed: [Placement]) -> Bool {
+// An attempt has all the printed letters, and its pieces make up half of the whole guess and the
+// rebus, taken together. In anything else, a short piece would too often turn up by chance.
+fn is_attempt(puzzle: Puzzle, placed: [Placement], guess_size: Size) -> Bool {
   for piece, kind in puzzle.kinds {
     if kind is :printed and not placed.any(placement => placement.piece == piece) { return false }
   }
 
   shared_letters = placed.sum(placement => i128(placement.in_guess.size()))
-  4 * shared_letters >= guess.letters.size + puzzle.first.letters.size
+  4 * shared_letters >= guess_size + puzzle.first.letters.size
 }
 
 // How good some placements are. Printed pieces count before all else, since an attempt needs them.

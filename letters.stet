@@ -53,6 +53,30 @@ pub fn Reading.part_list(self) -> List<List<Char>> {
   @parts.map(span => copy @at(span))
 }
 
+// Returns the parts that start in this stretch.
+pub fn Reading.parts_in(self, span: Span) -> [Span] {
+  rest = @parts[@parts.partition_point(part => part.start < span.start)..]
+  rest[..rest.partition_point(part => part.start < span.end)]
+}
+
+// Returns this stretch as a reading of its own, divided in the same places.
+pub fn Reading.excerpt(self, span: Span) -> Reading {
+  require span.end <= @letters.size
+  claim result.letters == @at(span)
+
+  var excerpt = Reading {}, start = span.start
+  for at in span.start..span.end {
+    invariant span.start <= start <= at and excerpt.letters == @letters[span.start..start]
+
+    if not @is_break(at) { continue }
+    excerpt.add_part(@letters[start..at])
+    start = at
+  }
+
+  excerpt.add_part(@letters[start..span.end])
+  excerpt
+}
+
 // Whether a part starts at this letter, or the reading ends there.
 pub fn Reading.is_break(self, at: Int) -> Bool {
   next = @parts.get(@parts.partition_point(span => span.start < at))
