@@ -134,6 +134,20 @@ test "each of two attempts has its own pieces" {
   expect right_in(stairs(), "salite le scale o sapore le scale") == [1, 2, 4]
 }
 
+test "words beside an attempt of another length neither earn nor cost it a piece" {
+  expect right_in(dragon(), "drago {each("volantino", "volan")}, niente") == [1, 3]
+  expect right_in(dragon(), "drago vola, {each("niente", "ovviamente")}") == [1, 3]
+  expect right_in(dragon(), "drago volati, ovviamente") == [1]
+  expect right_in(stairs(), "s salite le scuole") == [1]
+  expect right_in(stairs(), "sai salite L scale") == [1]
+  expect right_in(rebus_of("AB cd EF gh il mn", "abc defghilmn"), "xabcdx ab zefghilmn")
+    == [3, 4, 5]
+  expect right_in(stairs(), each("alite le scale", "forse alite le scale")) == [4]
+  expect right_in(rebus_of("CA sera re", "Case rare"), "capo blu, serata") == []
+  expect right_in(rebus_of("AB cd ef gh il mn", "ab cdefghilmn"), "ab zzzzzghilmn xcdef ghilx")
+    == []
+}
+
 test "an attempt needs every printed letter" {
   expect right_in(stairs(), "valite le scale") == [4]
   expect right_in(stairs(), each("salite te scale", "salite le scala")) == []

@@ -16,6 +16,14 @@ inline fn Placement.fits(self, guess: Reading, shift: Int) -> Bool {
   0 <= start <= guess.letters.size and guess.letters[start..].starts_with(guess.at(@in_guess))
 }
 
+// Whether the piece belongs with this run of words, and isn't just in a word beside it. It has to
+// be at its true distance from either end, or within half the rebus of that if it's a whole word.
+fn Placement.goes_with(self, rebus: Reading, guess: Reading, run: Span) -> Bool {
+  slack = if guess.is_whole(@in_guess) { rebus.letters.size / 2 } else { 0 }
+  shift = @in_guess.start - @in_rebus.start
+  (shift - run.start).abs() <= slack or (shift + rebus.letters.size - run.end).abs() <= slack
+}
+
 spec fn Placement.is_true_of(self, rebus: Reading, guess: [Char]) -> Bool {
   @piece < rebus.parts.size
     and @in_guess.end <= guess.size
@@ -31,7 +39,7 @@ pub fn pieces_in_place(puzzle: Puzzle, guess: Reading) -> List<Size> {
   if guess.letters.size > 3 * puzzle.first.letters.size { return [] }
 
   runs = locate.plain_attempts(puzzle.second, guess)
-  if runs.is_empty() { return judge(puzzle, guess, guess.letters.size) }
+  if runs.is_empty() { return judge_closest(puzzle, guess) }
 
   var pieces = List<Size>()
   for run in runs {
@@ -50,10 +58,57 @@ fn judge(puzzle: Puzzle, words: Reading, guess_size: Size) -> List<Size> {
   if is_first_reading(puzzle, words) { return [] }
   placed = place(puzzle, words)
   if not is_attempt(puzzle, placed, guess_size) { return [] }
+  standing(puzzle.first, words, placed)
+}
+
+// Judges a guess that doesn't show which of its words are the attempt. Only those that come closest
+// to the rebus can have a piece in its place.
+fn judge_closest(puzzle: Puzzle, guess: Reading) -> List<Size> {
+  claim every piece in result { has_letters_of(puzzle.first, piece, guess) }
+
+  if is_first_reading(puzzle, guess) { return [] }
+  in_guess = place(puzzle, guess)
+  if not has_print(puzzle, in_guess) { return [] }
+
+  run = locate.closest_words(puzzle.first.letters, guess)
+  words = guess.excerpt(run)
+  in_words = place(puzzle, words)
+
+  // They may be just a part of the attempt, as "drago V Olanda" is of "drago V Olanda N tè". A
+  // piece then has to stand in its place both ways.
+  is_complete = has_print(puzzle, in_words) and not sets_print_apart(puzzle, words, in_words)
+  attempt = if is_complete { run } else { widened(puzzle, guess, in_guess, run) }
+  in_attempt = judge(puzzle, guess.excerpt(attempt), guess.letters.size)
+  standing(puzzle.first, words, in_words).filter(piece => in_attempt.has(piece))
+}
+
+// Extends a run over the words that have printed pieces which go with it.
+fn widened(puzzle: Puzzle, guess: Reading, placed: [Placement], run: Span) -> Span {
+  proved require run.end <= guess.letters.size,
+    every placement in placed { placement.piece < puzzle.kinds.size }
+  claim result.end <= guess.letters.size
+
+  print = placed.filter(placement => {
+    puzzle.kinds[placement.piece] is :printed and placement.goes_with(puzzle.first, guess, run)
+  })
+
+  var wider = run
+  for word in guess.parts {
+    if not print.any(placement => placement.in_guess.overlaps(word)) { continue }
+    wider = Span { start: min(wider.start, word.start), end: max(wider.end, word.end) }
+  }
+
+  wider
+}
+
+// Returns those of the placed pieces that stand in their places.
+fn standing(rebus: Reading, words: Reading, placed: [Placement]) -> List<Size> {
+  proved require every placement in placed { placement.is_true_of(rebus, words.letters) }
+  claim every piece in result { has_letters_of(rebus, piece, words) }
 
   var in_place = List<Size>()
   for index, placement in placed {
-    if is_in_place(puzzle.first, words, placed, index) { in_place.push(placement.piece) }
+    if is_in_place(rebus, words, placed, index) { in_place.push(placement.piece) }
   }
 
   in_place
@@ -136,12 +191,25 @@ fn copies_print(puzzle: Puzzle, text: Reading) -> Bool {
 // An attempt has all the printed letters, and its pieces make up half of the whole guess and the
 // rebus, taken together. In anything else, a short piece would too often turn up by chance.
 fn is_attempt(puzzle: Puzzle, placed: [Placement], guess_size: Size) -> Bool {
+  shared_letters = placed.sum(placement => i128(placement.in_guess.size()))
+  has_print(puzzle, placed) and 4 * shared_letters >= guess_size + puzzle.first.letters.size
+}
+
+fn has_print(puzzle: Puzzle, placed: [Placement]) -> Bool {
   for piece, kind in puzzle.kinds {
     if kind is :printed and not placed.any(placement => placement.piece == piece) { return false }
   }
 
-  shared_letters = placed.sum(placement => i128(placement.in_guess.size()))
-  4 * shared_letters >= guess_size + puzzle.first.letters.size
+  true
+}
+
+// Whether some printed piece is a word of its own here, but isn't in the phrase.
+fn sets_print_apart(puzzle: Puzzle, words: Reading, placed: [Placement]) -> Bool {
+  placed.any(placement => {
+    puzzle.kinds[placement.piece] is :printed
+      and words.is_whole(placement.in_guess)
+      and not puzzle.second.is_whole(placement.in_rebus)
+  })
 }
 
 // How good some placements are. Printed pieces count before all else, since an attempt needs them.

@@ -6,6 +6,7 @@ import unicode
 pub data Span { start: Size, end: Size } where start <= end
 
 pub fn Span.size(self) -> Size { @end - @start }
+pub fn Span.overlaps(self, other: Span) -> Bool { @start < other.end and other.start < @end }
 
 // A string of letters, divided into parts. Those are a phrase's words, or a first reading's pieces.
 pub type Reading { pub readonly letters: List<Char> = [], pub readonly parts: List<Span> = [] }
