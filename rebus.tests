@@ -661,3 +661,19 @@ test "only its own word solves both places of a word that's pictured twice" {
   session = copy fresh
   expect session.guess("re") == confirms([2, 6], :what_is(1))
 }
+
+test "two wrong words don't solve a picture, though the phrase has the print as a word" {
+  var session = hinted_session("PER pesca re", "Per pescare")
+  (guess, question) =
+    each(("PER mela tre", Question.almost_piece(2)), ("PER uva mare", Question.what_is(1)))
+  expect session.guess(guess) == :question(question)
+  session.expect_hints([hint_about(2), hint_about(1)])
+}
+
+test "an attempt has its pictures, though the phrase has the print as a word" {
+  var session = hinted_session("PER pesca re", "Per pescare")
+  expect session.guess("per pestare") == confirms([2], :almost_word(1))
+
+  session = hinted_session("PER pesca re", "Per pescare")
+  expect session.guess("per pescate") == confirms([1], :almost_word(1))
+}
