@@ -83,7 +83,27 @@ test "a wrong word for a picture isn't right for having a printed letter inside 
 }
 
 test "two wrong words for pictures aren't right for having the right length together" {
-  expect right_in(rebus_of("CA sera re", "Case rare"), "CA blu tre") == []
+  expect right_in(rebus_of("CA sera re", "Case rare"), each("CA blu tre", "cablu tre")) == []
+}
+
+type Division = Int where 0 <= it < 8
+
+test "two words as long as two pictures have one only if it's a word, or they're as the phrase's" (
+  in_phrase: Division,
+  is_first: Bool,
+  is_print_apart: Bool,
+) {
+  (reading, right, typed, edge) = if is_first {
+    ("ABCD efg hilmn", "efghilmn", "efgzzzzz", 3)
+  } else {
+    ("ABCD hilmn efg", "hilmnefg", "zzzzzefg", 5)
+  }
+
+  in_guess = each(1..8)
+  puzzle = rebus_of(reading, "abcd{right[..in_phrase]} {right[in_phrase..]}")
+  guess = "abcd{if is_print_apart { " " } else { "" }}{typed[..in_guess]} {typed[in_guess..]}"
+  expect right_in(puzzle, guess).has(if is_first { 1 } else { 2 })
+    == (in_guess == edge or (in_guess == in_phrase and not is_print_apart))
 }
 
 test "a piece in its place counts for nothing if most of the guess is wrong" {

@@ -58,7 +58,7 @@ fn judge(puzzle: Puzzle, words: Reading, guess_size: Size) -> List<Size> {
   if is_first_reading(puzzle, words) { return [] }
   placed = place(puzzle, words)
   if not is_attempt(puzzle, placed, guess_size) { return [] }
-  standing(puzzle.first, words, placed)
+  standing(puzzle, words, placed)
 }
 
 // Judges a guess that doesn't show which of its words are the attempt. Only those that come closest
@@ -79,7 +79,7 @@ fn judge_closest(puzzle: Puzzle, guess: Reading) -> List<Size> {
   is_complete = has_print(puzzle, in_words) and not sets_print_apart(puzzle, words, in_words)
   attempt = if is_complete { run } else { widened(puzzle, guess, in_guess, run) }
   in_attempt = judge(puzzle, guess.excerpt(attempt), guess.letters.size)
-  standing(puzzle.first, words, in_words).filter(piece => in_attempt.has(piece))
+  standing(puzzle, words, in_words).filter(piece => in_attempt.has(piece))
 }
 
 // Extends a run over the words that have printed pieces which go with it.
@@ -102,13 +102,13 @@ fn widened(puzzle: Puzzle, guess: Reading, placed: [Placement], run: Span) -> Sp
 }
 
 // Returns those of the placed pieces that stand in their places.
-fn standing(rebus: Reading, words: Reading, placed: [Placement]) -> List<Size> {
-  proved require every placement in placed { placement.is_true_of(rebus, words.letters) }
-  claim every piece in result { has_letters_of(rebus, piece, words) }
+fn standing(puzzle: Puzzle, words: Reading, placed: [Placement]) -> List<Size> {
+  proved require every placement in placed { placement.is_true_of(puzzle.first, words.letters) }
+  claim every piece in result { has_letters_of(puzzle.first, piece, words) }
 
   var in_place = List<Size>()
   for index, placement in placed {
-    if is_in_place(rebus, words, placed, index) { in_place.push(placement.piece) }
+    if is_in_place(puzzle.second, words, placed, index) { in_place.push(placement.piece) }
   }
 
   in_place
@@ -121,24 +121,40 @@ spec fn has_letters_of(rebus: Reading, piece: Size, text: Reading) -> Bool {
 // Letters that are joined to a piece have to be just enough for its missing neighbors. Otherwise
 // the solver may mean a longer word, such as "pesca" for "esca". Every place that has its letters
 // is tried, since `place` can't tell the S of "forse" from that of "salite".
-fn is_in_place(rebus: Reading, guess: Reading, placed: [Placement], index: Size) -> Bool {
+fn is_in_place(phrase: Reading, guess: Reading, placed: [Placement], index: Size) -> Bool {
   proved require index < placed.size,
     every placement in placed { placement.in_guess.end <= guess.letters.size }
 
+  piece = placed[index].in_rebus
   letters = guess.at(placed[index].in_guess)
+  (before, after) = (placed.get(index - 1), placed.get(index + 1))
+  missing_from = before?.in_rebus.end else 0
+  missing_to = after?.in_rebus.start else phrase.letters.size
+
   for start in 0..guess.letters.size {
     if not guess.letters[start..].starts_with(letters) { continue }
-    shift = start - placed[index].in_rebus.start
-    fits_before =
-      placed.get(index - 1).map(other => other.fits(guess, shift)) else guess.is_break(shift)
-    fits_after = placed.get(index + 1).map(other => other.fits(guess, shift))
-      else guess.is_break(rebus.letters.size + shift)
-    starts_cleanly = fits_before or guess.is_break(start)
-    ends_cleanly = fits_after or guess.is_break(start + letters.size)
+    shift = start - piece.start
+    fits_before = before.map(other => other.fits(guess, shift)) else guess.is_break(shift)
+    fits_after =
+      after.map(other => other.fits(guess, shift)) else guess.is_break(phrase.letters.size + shift)
+    fills_before =
+      missing_from == piece.start or has_word_lengths(phrase, guess, missing_from, piece.end, shift)
+    fills_after =
+      missing_to == piece.end or has_word_lengths(phrase, guess, piece.start, missing_to, shift)
+    starts_cleanly = (fits_before and fills_before) or guess.is_break(start)
+    ends_cleanly = (fits_after and fills_after) or guess.is_break(start + letters.size)
     if starts_cleanly and ends_cleanly { return true }
   }
 
   false
+}
+
+// Whether the guess has the phrase's word lengths, at least from one of its letters to another. For
+// "PER pesca re", "per pestare" does, but "mela" and "tre" only have the right length together.
+fn has_word_lengths(phrase: Reading, guess: Reading, from: Size, to: Size, shift: Int) -> Bool {
+  require shift <= guess.letters.size
+
+  guess.is_divided_like(phrase, from, to, shift) or guess.parts == phrase.parts
 }
 
 // A solver who writes out the first reading is naming pictures, so "tavola" isn't "ola". That can

@@ -225,23 +225,3 @@ test "the letters inside words beside it don't matter to an attempt that's too l
 }
 
 fn blanked(text: Str) -> Text { text.words().map(word => "x".repeat(word.size)).join(" ") }
-
-type Division = Int where 0 <= it < 8
-
-test "two words as long as two pictures have one only if it's a word, or they're as the phrase's" (
-  in_phrase: Division,
-  is_first: Bool,
-  is_print_apart: Bool,
-) {
-  (reading, right, typed, edge) = if is_first {
-    ("ABCD efg hilmn", "efghilmn", "efgzzzzz", 3)
-  } else {
-    ("ABCD hilmn efg", "hilmnefg", "zzzzzefg", 5)
-  }
-
-  in_guess = each(1..8)
-  puzzle = rebus_of(reading, "abcd{right[..in_phrase]} {right[in_phrase..]}")
-  guess = "abcd{if is_print_apart { " " } else { "" }}{typed[..in_guess]} {typed[in_guess..]}"
-  expect pieces_in_place(puzzle, Reading.of_words(guess)).has(if is_first { 1 } else { 2 })
-    == (in_guess == edge or (in_guess == in_phrase and not is_print_apart))
-}

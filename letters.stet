@@ -54,12 +54,6 @@ pub fn Reading.part_list(self) -> List<List<Char>> {
   @parts.map(span => copy @at(span))
 }
 
-// Returns the parts that start in this stretch.
-pub fn Reading.parts_in(self, span: Span) -> [Span] {
-  rest = @parts[@parts.partition_point(part => part.start < span.start)..]
-  rest[..rest.partition_point(part => part.start < span.end)]
-}
-
 // Returns this stretch as a reading of its own, divided in the same places.
 pub fn Reading.excerpt(self, span: Span) -> Reading {
   require span.end <= @letters.size
@@ -86,6 +80,18 @@ pub fn Reading.is_break(self, at: Int) -> Bool {
 
 // Whether this stretch is made of whole parts.
 pub fn Reading.is_whole(self, span: Span) -> Bool { @is_break(span.start) and @is_break(span.end) }
+
+// Whether this reading is divided only where `model` is, between two of the model's letters. Each
+// of those stands `shift` letters later here.
+pub fn Reading.is_divided_like(self, model: Reading, from: Size, to: Size, shift: Int) -> Bool {
+  require shift <= @letters.size
+
+  for at in from + 1..to {
+    if @is_break(at + shift) and not model.is_break(at) { return false }
+  }
+
+  true
+}
 
 pub fn Reading.has_part(self, wanted: [Char]) -> Bool {
   claim result == any span in @parts { @letters[span.start..span.end] == wanted }

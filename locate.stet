@@ -3,8 +3,9 @@
 
 import ./letters { Reading, Span }
 
-// Returns the runs of words that have the phrase's word lengths, and either are the whole guess or
-// have most of their letters in the right places. Of two that overlap, only the better is returned.
+// Returns the runs of words that have the phrase's word lengths, perhaps with spaces left out, and
+// either are the whole guess or have most of their letters in the right places. Of two that
+// overlap, only the better is returned.
 pub fn plain_attempts(phrase: Reading, guess: Reading) -> List<Span> {
   claim every run in result { run.end <= guess.letters.size }
 
@@ -13,7 +14,8 @@ pub fn plain_attempts(phrase: Reading, guess: Reading) -> List<Span> {
   for word in guess.parts {
     if word.start + size > guess.letters.size { break }
     run = Span { start: word.start, end: word.start + size }
-    if not guess.is_break(run.end) or not is_divided_like(phrase, guess, run) { continue }
+    if not guess.is_break(run.end) { continue }
+    if not guess.is_divided_like(phrase, 0, size, run.start) { continue }
     right = letters_in_place(phrase.letters, guess.at(run))
     if 2 * right > size or size == guess.letters.size { scored.push((run, right)) }
   }
@@ -24,11 +26,6 @@ pub fn plain_attempts(phrase: Reading, guess: Reading) -> List<Span> {
   }
 
   runs
-}
-
-// Whether this run is divided only where the phrase is. A solver may leave spaces out.
-fn is_divided_like(phrase: Reading, guess: Reading, run: Span) -> Bool {
-  guess.parts_in(run).all(word => phrase.is_break(word.start - run.start))
 }
 
 fn letters_in_place(wanted: [Char], typed: [Char]) -> Size {
