@@ -44,20 +44,22 @@ pub fn pieces_in_place(puzzle: Puzzle, guess: Reading) -> List<Size> {
   var pieces = List<Size>()
   for run in runs {
     if names_a_picture(puzzle, guess, run) { continue }
-    for piece in judge(puzzle, guess.excerpt(run), guess.letters.size) { pieces.push_unique(piece) }
+    for piece in judge(puzzle, guess, run) { pieces.push_unique(piece) }
   }
 
   pieces
 }
 
-// Returns the pieces that stand in their places in these words, if they're an attempt. Of the rest
-// of the guess it's only told the size, so no letter there can earn or cost a piece.
-fn judge(puzzle: Puzzle, words: Reading, guess_size: Size) -> List<Size> {
-  claim every piece in result { has_letters_of(puzzle.first, piece, words) }
+// Returns the pieces that stand in their places in this run of words, if it's an attempt. Only the
+// size of the rest of the guess is used, so no letter there can earn or cost a piece.
+fn judge(puzzle: Puzzle, guess: Reading, run: Span) -> List<Size> {
+  require run.end <= guess.letters.size
+  claim every piece in result { has_letters_of(puzzle.first, piece, guess) }
 
+  words = guess.excerpt(run)
   if is_first_reading(puzzle, words) { return [] }
   placed = place(puzzle, words)
-  if not is_attempt(puzzle, placed, guess_size) { return [] }
+  if not is_attempt(puzzle, placed, guess.letters.size) { return [] }
   standing(puzzle, words, placed)
 }
 
@@ -78,8 +80,8 @@ fn judge_closest(puzzle: Puzzle, guess: Reading) -> List<Size> {
   // piece then has to stand in its place both ways.
   is_complete = has_print(puzzle, in_words) and not sets_print_apart(puzzle, words, in_words)
   attempt = if is_complete { run } else { widened(puzzle, guess, in_guess, run) }
-  in_attempt = judge(puzzle, guess.excerpt(attempt), guess.letters.size)
-  standing(puzzle, words, in_words).filter(piece => in_attempt.has(piece))
+  in_place = standing(puzzle, words, in_words)
+  judge(puzzle, guess, attempt).filter(piece => in_place.has(piece))
 }
 
 // Extends a run over the words that have printed pieces which go with it.
@@ -221,6 +223,8 @@ fn has_print(puzzle: Puzzle, placed: [Placement]) -> Bool {
 
 // Whether some printed piece is a word of its own here, but isn't in the phrase.
 fn sets_print_apart(puzzle: Puzzle, words: Reading, placed: [Placement]) -> Bool {
+  proved require every placement in placed { placement.piece < puzzle.kinds.size }
+
   placed.any(placement => {
     puzzle.kinds[placement.piece] is :printed
       and words.is_whole(placement.in_guess)

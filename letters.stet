@@ -58,6 +58,9 @@ pub fn Reading.part_list(self) -> List<List<Char>> {
 pub fn Reading.excerpt(self, span: Span) -> Reading {
   require span.end <= @letters.size
   claim result.letters == @at(span)
+  claim every wanted: [Char] {
+    if result.has_in_a_row(wanted) { @has_in_a_row(wanted) }
+  }
 
   var excerpt = Reading {}, start = span.start
   for at in span.start..span.end {
@@ -69,6 +72,12 @@ pub fn Reading.excerpt(self, span: Span) -> Reading {
   }
 
   excerpt.add_part(@letters[start..span.end])
+  prove every wanted: [Char] {
+    every at in 0..span.size() + 1 {
+      if excerpt.has_at(at, wanted) { @has_at(span.start + at, wanted) }
+    }
+  }
+
   excerpt
 }
 
