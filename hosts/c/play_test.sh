@@ -6,8 +6,9 @@ work=$(mktemp -d)
 trap 'rm -r "$work"' EXIT
 
 # Plays the lines in $1, which is a format for printf, and expects the replies on standard input.
+# $2 may name a variant of the sample.
 game() {
-  printf "$1" | "$play" puzzles/stairs.txt > "$work/printed"
+  printf "$1" | "$play" "${2:-puzzles/stairs.txt}" > "$work/printed"
   {
     echo 'S [2] [3] L [5] LE = (6, 2, 5)'
     echo 'Type a guess, ? for help, ?? to be shown a word, or ! to give up.'
@@ -78,6 +79,14 @@ Word 2 is "le".
 I have no more hints. What is word 1?
 You have word 2 of the phrase. You have every piece. Divide their letters afresh: what is word 1?
 Solved: Salire le scale
+END
+
+grep -Ev '^(hint|word) ' puzzles/stairs.txt > "$work/no_hints"
+game '? \n\t?? \nali?\n !\n' "$work/no_hints" <<'END'
+I have no more hints. What does [2] show?
+Word 1 is "salire".
+[2] is "ali". What does [3] show?
+The answer: Salire le scale
 END
 
 # A solver who just leaves isn't told the answer.
