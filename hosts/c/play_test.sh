@@ -82,6 +82,24 @@ Solved: Salire le scale
 END
 
 grep -Ev '^(hint|word) ' puzzles/stairs.txt > "$work/no_hints"
+
+# Blanks around a request are ignored. Anything else, or a blank inside it, makes it a guess.
+for before in '' ' ' '\t' ' \t '; do
+  for after in '' ' ' '\t' '\t  ' ' \r'; do
+    lines=
+    for typed in '?' '??' '' '? ?' '?!' '! no' '!'; do lines="$lines$before$typed$after\n"; done
+    game "$lines" "$work/no_hints" <<'END'
+I have no more hints. What does [2] show?
+Word 1 is "salire".
+What does [2] show?
+What does [2] show?
+What does [2] show?
+What does [2] show?
+The answer: Salire le scale
+END
+  done
+done
+
 game '? \n\t?? \nali?\n !\n' "$work/no_hints" <<'END'
 I have no more hints. What does [2] show?
 Word 1 is "salire".
