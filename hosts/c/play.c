@@ -229,8 +229,13 @@ static void say(const Source *source, const rebus_Reply *reply) {
 
 // ---- One solver ----
 
+static bool is_blank(char c) { return c == ' ' || c == '\t'; }
+
 // Replies to one line, and returns whether the session is over.
 static bool take_turn(const Source *source, rebus_Session *session, const char *line, size_t size) {
+  while (size > 0 && is_blank(line[size - 1])) size--;
+  for (; size > 0 && is_blank(line[0]); size--) line++;
+
   rebus_Reply reply;
   if (size == 1 && line[0] == '?') {
     reply = rebus_Session_help(session);
