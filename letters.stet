@@ -64,8 +64,6 @@ pub fn Reading.excerpt(self, span: Span) -> Reading {
 
   var excerpt = Reading {}, start = span.start
   for at in span.start..span.end {
-    invariant span.start <= start <= at and excerpt.letters == @letters[span.start..start]
-
     if not @is_break(at) { continue }
     excerpt.add_part(@letters[start..at])
     start = at

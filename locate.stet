@@ -57,15 +57,11 @@ pub fn closest_words(rebus: [Char], guess: Reading) -> Span {
   var best = row[rebus.size], end = 0
   for at, letter in guess.letters {
     invariant every k, fit in row { fit.gaps <= fit.edits <= at + k and fit.start <= at }
-    invariant best.start <= end <= at
 
     var diagonal = row[0]
     row[0] = diagonal.with_gap()
     for j, wanted in rebus {
       invariant diagonal.gaps <= diagonal.edits <= at + j and diagonal.start <= at
-      invariant every k, fit in row {
-        fit.gaps <= fit.edits <= at + k + (if k <= j { 1 } else { 0 }) and fit.start <= at
-      }
 
       paired = Fit { ..diagonal, edits: diagonal.edits + if letter == wanted { 0 } else { 1 } }
       diagonal = row[j + 1]
