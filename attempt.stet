@@ -74,13 +74,15 @@ fn judge_closest(puzzle: Puzzle, guess: Reading) -> List<Size> {
 
   run = locate.closest_words(puzzle.first.letters, guess)
   words = guess.excerpt(run)
-  in_words = place(puzzle, words)
+  in_words = if run.size() == guess.letters.size { copy in_guess } else { place(puzzle, words) }
+  in_place = standing(puzzle, words, in_words)
+  if has_print(puzzle, in_words) and not sets_print_apart(puzzle, words, in_words) {
+    return if is_attempt(puzzle, in_words, guess.letters.size) { in_place } else { [] }
+  }
 
   // They may be just a part of the attempt, as "drago V Olanda" is of "drago V Olanda N tè". A
   // piece then has to stand in its place both ways.
-  is_complete = has_print(puzzle, in_words) and not sets_print_apart(puzzle, words, in_words)
-  attempt = if is_complete { run } else { widened(puzzle, guess, in_guess, run) }
-  in_place = standing(puzzle, words, in_words)
+  attempt = widened(puzzle, guess, in_guess, run)
   judge(puzzle, guess, attempt).filter(piece => in_place.has(piece))
 }
 
