@@ -1,8 +1,5 @@
 # Notes
 
-## Open question
-- **May the last hidden word be shown?** Showing every word that's neither found nor shown would give away the full answer, which SPEC.md and rule 4 forbid. So the last such word is kept back, and the request gets the reply that help would get. That holds whether the other words were shown or found, so a solver who lacks just one word isn't shown it, and nor is the word of a one-word phrase. Showing it would need an exception to rule 4.
-
 ## Rules that must always hold
 1. **Same letters.** I'm only given a rebus whose two readings have exactly the same letters in order, ignoring spaces, punctuation and accents.
 2. **No wasted hint.** I never get a hint about a piece that I've solved or a word that I've found, or the same hint twice.
@@ -27,7 +24,8 @@
 
 ## Judging a guess
 The examples are for "S ali re L esca LE", which is "Salire le scale".
-- A piece is right if whole words of the guess spell a stretch of the rebus that includes it. "ali" and "salire" have *ali*, and "alibi" doesn't. A word that's pictured twice is solved in both places.
+- A piece is right if whole words of the guess spell a stretch of the rebus that includes it. "ali" and "salire" have *ali*, and "alibi" doesn't.
+- If a word is pictured twice, its own word solves both places. A longer stretch, an attempt or the phrase's confirmed words solve only the places that they fit.
 - It's also right if it stands in its place in an attempt at the whole rebus, as *ali* does in "salite le scale". An attempt has all the printed letters in order, and about half of its letters are in right pieces. A longer word in a piece's place, such as "pesca", isn't right, unless its other letters just fill the place of a neighbor, as the "te" of "salite" does.
 - A guess with every printed piece as a word of its own, such as "S a mare L esca LE", is taken as the first reading, where a piece inside a wrong word is never right. That doesn't apply if the phrase itself has all those words, or nothing is printed.
 - A word of the phrase is confirmed if the guess has it whole. One that's also a printed piece, such as "le", or a word of one, needs a right word beside it, unless a word next to it in the phrase was found before that guess, a hint about it was given, or it was shown.
@@ -55,5 +53,6 @@ The examples are for "S ali re L esca LE", which is "Salire le scale".
 ## Showing a word
 - A request to be shown a word gets a hint while one could help, just as a request for help would, and that hint is used up.
 - Otherwise it shows the first word of the phrase that's neither found nor shown, unless that's the only one. With no word to show, it gets the reply that help would get. A plain request for help never shows a word.
+- The last such word is kept back, since it would complete the answer. That holds whether the others were shown or found, and in a phrase of one word.
 - The reply has the word's position, and its letters in lower case and without accents. A word that's twice in the phrase is shown once for each place.
 - The solver still has to write a shown word, and questions go on naming it. Until it's found, its letters count toward no picture, and it does nothing for its neighbors.
