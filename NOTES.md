@@ -10,6 +10,8 @@
 7. **Hints before words.** I'm never shown a word while one of the author's hints could help me.
 8. **No wasted word.** I'm never shown a word that I've found, or that I've been shown before.
 9. **No free credit.** Being shown a word never solves a picture or finds a word for me.
+10. **No stray credit.** A word beside my attempt never solves a picture just by having its letters inside it.
+11. **No stray loss.** A word beside my attempt never costs me a picture just by having some piece's letters.
 
 ## Reading text
 - Case is ignored too. Digits count as letters.
@@ -27,7 +29,8 @@ The examples are for "S ali re L esca LE", which is "Salire le scale".
 - A piece is right if whole words of the guess spell a stretch of the rebus that includes it. "ali" and "salire" have *ali*, and "alibi" doesn't.
 - If a word is pictured twice, its own word solves both places. A longer stretch, an attempt or the phrase's confirmed words solve only the places that they fit.
 - It's also right if it stands in its place in an attempt at the whole rebus, as *ali* does in "salite le scale". An attempt has all the printed letters in order, and about half of its letters are in right pieces. A longer word in a piece's place, such as "pesca", isn't right, unless its other letters just fill the place of a neighbor, as the "te" of "salite" does.
-- A guess with every printed piece as a word of its own, such as "S a mare L esca LE", is taken as the first reading, where a piece inside a wrong word is never right. That doesn't apply if the phrase itself has all those words, or nothing is printed.
+- That piece and the letters that fill its neighbor's place may only be divided where the phrase is. So for "PER pesca re", "per pestare" has *re*, and "PER mela tre" doesn't.
+- A guess with every printed piece as a word of its own, such as "S a mare L esca LE", is taken as the first reading, where a piece inside a wrong word is never right. That doesn't apply if the phrase itself has all those words, or nothing is printed, or to a plain attempt among the guess's words (see below).
 - A word of the phrase is confirmed if the guess has it whole. One that's also a printed piece, such as "le", or a word of one, needs a right word beside it, unless a word next to it in the phrase was found before that guess, a hint about it was given, or it was shown.
 - A word is found once a guess confirms it. Knowing its letters doesn't find it, and nor does a hint. Finding the answer finds every word, and giving up finds none.
 - Words go by position. If a printed word is twice in the phrase, a hint, being shown or a found neighbor only counts for the one in that place.
@@ -40,6 +43,13 @@ The examples are for "S ali re L esca LE", which is "Salire le scale".
 - A solver who has every word is asked to write the phrase alone and in order, and the session goes on.
 - The right letters with the wrong spaces aren't the answer, though they solve every piece.
 - The answer has to be the phrase alone, in one guess. After the end, every guess and request gets the answer again.
+
+## Which words are the attempt
+- Words beside an attempt earn what they would alone, as the "te" of "secondo te" does. They also add to the letters of which about half have to be right, though never to the right ones.
+- Words in a row are a *plain attempt* if they have the phrase's word lengths, perhaps with spaces left out, and either are the whole guess or have most of their letters in the right places. A guess may have several. Of two that overlap, it's the one with more such letters, or else the first.
+- One word isn't an attempt if it stands for a piece, in a first reading with a word for each. So for "S ali re", "salita" has *ali*, and "S salita re" doesn't.
+- **If there's no plain attempt, only the closest words can have a picture in its place.** Those are the words in a row that take the fewest changed, added or removed letters to spell the rebus. Ties go to the fewest added or removed, and then to the first.
+- If the closest words lack a printed piece, or set one apart that the phrase doesn't, a picture also has to stand in its place once they're joined by the printed pieces near them. Such a piece is exactly where it should be, or is a word of its own within half the rebus's length of there.
 
 ## Choosing a hint
 - Every hint is about one picture or one word of the phrase. One about a word can help from the start until that word is found, even if the pictures under it are solved.

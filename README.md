@@ -26,7 +26,7 @@ About word 3: Hanno i gradini.
 > salire le scale
 Solved: Salire le scale
 ```
-In a puzzle's file, `hint STRENGTH TEXT` is about the picture above it, and `word POSITION STRENGTH TEXT` is about a word of the phrase, counting from 1.
+Spaces and tabs around `?`, `??` or `!` are ignored. In a puzzle's file, `hint STRENGTH TEXT` is about the picture above it, and `word POSITION STRENGTH TEXT` is about a word of the phrase, counting from 1.
 
 ## Calling it
 Start from hosts/c/play.c, which makes most of these calls and handles every reply. The build writes dist/c/rebus.h, which documents each type. To ship the library, build it with `release` in place of `build`.
@@ -48,9 +48,15 @@ Start from hosts/c/play.c, which makes most of these calls and handles every rep
 - Threads may share a puzzle. Use a session from one thread at a time.
 - Every text goes in as bytes, and one that isn't UTF-8 is an ordinary failure. If it's an author's, the refusal names the piece, the phrase or the hint.
 - The same calls always get the same replies, so to restore a session, replay them.
-- There are no size limits. With the sample rebus, a guess takes a few microseconds, and one of a megabyte takes up to a quarter of a second and 90 MB. So limit the length of a line in the server, and the rate of guesses too, since a list of every noun would solve the pictures. A guess's work also grows with the square of the rebus's length, to 120 MB for one of 2,000 pieces.
+- There are no size limits. With the sample rebus, a guess takes a few microseconds, and one of a megabyte takes up to a quarter of a second and 90 MB. So limit the length of a line in the server, and the rate of guesses too, since a list of every noun would solve the pictures. A guess's work also grows with the square of the rebus's length, to 120 MB for one of 2,000 pieces, or 400 MB if the guess is three times as long as that rebus.
 
 NOTES.md says how a rebus is checked, how guesses are judged, how hints are chosen, and when a word is shown.
+
+## Where a guess is unclear
+An attempt is told from the words beside it by having the phrase's word lengths. If no words have those, only the ones that come closest to the rebus can earn a picture by its place, so "drago vola, niente" doesn't give away the *tè* of "Drago volante". Punctuation isn't read, and the library can still take a guess in a way that the solver didn't mean.
+- A word that brings a short attempt closer to the rebus is taken as part of it. "salite le scal, è" has *ali*, and "drago, ovviamente" has *tè*.
+- A guess that could be the first reading is taken as that, unless it has an attempt with the phrase's word lengths. For "re MA re", "ma remate" has the first *re*, but "ma remae" doesn't, though "remae" does. Nor does an attempt of one word count where it could be a picture's name, as in "è eleganti, no" for "E lega nte".
+- A misplaced space can cost a picture that's inside a wrong word, as "sal ite le scale" loses *ali*. But wrong words that happen to have the phrase's own lengths are an attempt.
 
 ## What's proved
 These hold for every rebus and every series of calls that return. They start from the letters and words that a text is read as, and end at the reply that's handed to C. The claims are beside the code, and terms.stet defines the words that a session's claims use.
@@ -101,7 +107,8 @@ No index in the library's own code is out of range.
 ## What's only tested
 - Turning text into letters and words, which all the proofs above rely on, and telling whether a hint is blank.
 - That two hints have the same wording just when they differ only in white space at their ends, or in how an accent is encoded.
-- Which pieces a guess has right beyond their own words. Stretches of the rebus, and the placing of pieces in a nearly right attempt, are compared with full searches. What counts as an attempt, and as a longer word in a piece's place, is tried on examples, on random first readings, and on random attempts with other words around them.
+- Which pieces a guess has right beyond their own words. Stretches of the rebus, the words closest to it, and the placing of pieces in a nearly right attempt, are compared with full searches. What counts as an attempt, and as a longer word in a piece's place, is tried on examples, on random first readings, and on pairs of wrong words that are divided in every way.
+- That words beside an attempt neither earn nor cost it a picture. It's tried on random attempts, among words that are made from the rebus's pieces.
 - That a confirmation repeats a solved piece that the guess spells, and no piece that the guess has nothing to do with.
 - How near a miss has to be.
 - That a shown word's letters, typed back, are read as that word.

@@ -168,6 +168,18 @@ test "words beside an attempt of another length neither earn nor cost it a piece
     == []
 }
 
+test "a word that brings a short attempt closer to the rebus is a part of it" {
+  expect right_in(stairs(), "salite le scal") == [4]
+  expect right_in(stairs(), "salite le scal, è") == [1, 4]
+}
+
+test "without the phrase's word lengths, a guess that could be naming pictures is taken so" {
+  rowing = rebus_of("re MA re", "Remare")
+  expect right_in(rowing, each("remae", "ma remate")) == [0]
+  expect right_in(rowing, "ma remae") == []
+  expect right_in(stairs(), "sal ite le scale") == [4]
+}
+
 test "an attempt needs every printed letter" {
   expect right_in(stairs(), "valite le scale") == [4]
   expect right_in(stairs(), each("salite te scale", "salite le scala")) == []
