@@ -45,6 +45,7 @@ The examples are for "S ali re L esca LE", which is "Salire le scale".
 - The answer has to be the phrase alone, in one guess. After the end, every guess and request gets the answer again.
 
 ## Which words are the attempt
+Rules 10 and 11 go by these. README.md says where they can differ from what a solver meant.
 - Words beside an attempt earn what they would alone, as the "te" of "secondo te" does. They also add to the letters of which about half have to be right, though never to the right ones.
 - Words in a row are a *plain attempt* if they have the phrase's word lengths, perhaps with spaces left out, and either are the whole guess or have most of their letters in the right places. A guess may have several. Of two that overlap, it's the one with more such letters, or else the first.
 - One word isn't an attempt if it stands for a piece, in a first reading with a word for each. So for "S ali re", "salita" has *ali*, and "S salita re" doesn't.
