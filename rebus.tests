@@ -677,3 +677,70 @@ test "an attempt has its pictures, though the phrase has the print as a word" {
   session = hinted_session("PER pesca re", "Per pescare")
   expect session.guess("per pescate") == confirms([1], :almost_word(1))
 }
+
+test "an attempt with the phrase's word lengths has a picture, though its letters are out of step" {
+  var session = Session.new(stairs())
+  expect session.guess("esalit el scale") == confirms([1], :what_is(2), words: [2])
+
+  session = Session.new(stairs())
+  expect session.guess("esalit el scuole") == :question(:almost_word(2))
+}
+
+test "a word that brings a short attempt closer earns a picture that it wouldn't alone" {
+  var session = Session.new(dragon())
+  expect session.guess("drago, ovviamente") == confirms([1, 5], :what_is(3), words: [0])
+
+  session = Session.new(dragon())
+  expect session.guess("ovviamente") == :question(:what_is(1))
+}
+
+test "an attempt of one word earns nothing where it could be a picture's name" {
+  elegant = rebus_of("E lega nte", "Elegante")
+  var session = Session.new(elegant)
+  expect session.guess("eleganti") == confirms([1], :almost_word(0))
+
+  session = Session.new(elegant)
+  expect session.guess("è eleganti, no") == :question(:almost_word(0))
+}
+
+test "copying a printed piece solves a picture with the same letters" {
+  var session = Session.new(rebus_of("TE S te", "Teste"))
+  expect session.guess("TE S boh") == confirms([2], :regroup(0))
+}
+
+test "printed words that are neighbors in the phrase confirm each other, but only in order" {
+  var session = Session.new(rebus_of("sole E LA L una", "Sole e la luna"))
+  expect session.guess("E") == :question(:what_is(0))
+  expect session.guess("LA E") == :question(:what_is(0))
+  expect session.guess("E LA") == confirms([], :what_is(0), words: [1, 2])
+}
+
+test "a digit is a letter, and its name doesn't stand for it" {
+  ships = rebus_of("7 N avi", "7 navi")
+  expect ships.diagram() == [1, 4]
+
+  var session = Session.new(ships)
+  expect session.guess("7") == :question(:what_is(2))
+  expect session.guess("sette navi") == confirms([2], :regroup(0), words: [1])
+  expect session.guess("7") == confirms([], :write_phrase, words: [0])
+  expect session.guess("7 NAVI!") == :answer(Answer { phrase: "7 navi", ending: :found })
+}
+
+test "the last hidden word is kept back even if it's printed" {
+  var session = Session.new(rebus_of("S ali re SU", "Salire su"))
+  expect session.show_word() == shows(0, "salire")
+  expect session.show_word() == :question(:out_of_hints(1))
+  _ = session.guess("salire")
+  expect session.show_word() == :question(:out_of_word_hints(1))
+  expect session.guess("su") == confirms([], :write_phrase, words: [1])
+}
+
+test "the lowest and highest strengths are ordered as any others" {
+  var session = Session.new(stairs([
+    Hint { about: :piece(1), strength: Int.max_value(), text: "ali" },
+    Hint { about: :piece(2), strength: 0, text: "re" },
+    Hint { about: :piece(4), strength: Int.min_value(), text: "esca" },
+  ]))
+  expect session.remaining_hints() == ["esca", "re", "ali"]
+  expect session.help() == :question(:out_of_hints(1))
+}

@@ -16,13 +16,22 @@ game() {
   } | diff - "$work/printed"
 }
 
+# Runs the caller with the arguments after $1. It has to exit with status 1, and print nothing but
+# the message in $1, on standard error.
+quits() {
+  message=$1
+  shift
+  status=0
+  "$play" "$@" < /dev/null > "$work/printed" 2> "$work/errors" || status=$?
+  echo "play: $message" | diff - "$work/errors"
+  diff /dev/null "$work/printed"
+  [ "$status" = 1 ]
+}
+
 # Changes the sample by the sed command in $1, and expects it to be refused with the message in $2.
 refused() {
   LC_ALL=C sed "$1" puzzles/stairs.txt > "$work/puzzle"
-  status=0
-  "$play" "$work/puzzle" < /dev/null > "$work/printed" 2>&1 || status=$?
-  echo "play: $2" | diff - "$work/printed"
-  [ "$status" = 1 ]
+  quits "$2" "$work/puzzle"
 }
 
 game 'piume\n?\nRÈ\r\n?\nS ali re L esca LE\n?\nsalire le scale\nunread\n' <<'END'
@@ -127,3 +136,9 @@ done
 refused 's/^word 3 .*/word 3 2 Le SCÀLE mobili/' "hint 11 has the word that it's about"
 refused 's/^word 3 .*/word tre 2 Gradini/' "a word's hint needs a position, a strength and a text: tre 2 Gradini"
 refused 's/^word 3 .*/word 3 Gradini/' 'a hint needs a strength and a text: Gradini'
+
+quits 'usage: play PUZZLE'
+quits "can't open $work/missing" "$work/missing"
+refused '/^phrase /d' "there's no phrase in $work/puzzle"
+{ cat puzzles/stairs.txt; echo 'phrase Sali'; } > "$work/two_phrases"
+quits 'unexpected line: phrase Sali' "$work/two_phrases"
