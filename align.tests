@@ -34,7 +34,7 @@ test "a word that's pictured twice is right in both places" {
 }
 
 fn words_in(puzzle: Puzzle, guess: Str) -> List<Size> {
-  nothing = List.filled(puzzle.second.parts.size, false)
+  nothing = List.filled(puzzle.phrase.parts.size, false)
   right_words(puzzle, Reading.of_words(guess), nothing, nothing)
 }
 
@@ -197,12 +197,12 @@ test "an attempt needs half of all the letters in its pieces" {
 }
 
 // Tries each run of whole words at each place in the rebus.
-fn is_spelled_by_search(rebus: [Char], piece: Span, guess: Reading) -> Bool {
+fn is_spelled_by_search(rebus_letters: [Char], piece: Span, guess: Reading) -> Bool {
   for index, first in guess.parts {
     for last in guess.parts[index..] {
       run = guess.letters[first.start..last.end]
       for at in 0..=piece.start {
-        if at + run.size >= piece.end and rebus[at..].starts_with(run) { return true }
+        if at + run.size >= piece.end and rebus_letters[at..].starts_with(run) { return true }
       }
     }
   }
@@ -221,9 +221,9 @@ test "a piece is spelled just when a search finds a stretch around it" (
   var strokes = [Stroke.copy_it; 16]
   for (at, stroke) in slips.first_items(6) { strokes[at] = stroke }
 
-  rebus = is_a.map(yes => if yes { Char('a') } else { Char('b') })
+  rebus_letters = is_a.map(yes => if yes { Char('a') } else { Char('b') })
   var typed = ""
-  for at, letter in rebus {
+  for at, letter in rebus_letters {
     match strokes[at] {
       :copy_it => typed.push_char(letter)
       :copy_and_divide => typed.add("{letter} ")
@@ -233,10 +233,11 @@ test "a piece is spelled just when a search finds a stretch around it" (
   }
 
   guess = Reading.of_words(typed)
-  for end in 1..=rebus.size {
+  for end in 1..=rebus_letters.size {
     for start in 0..end {
       piece = Span { start, end }
-      expect is_spelled(rebus, piece, guess) == is_spelled_by_search(rebus, piece, guess)
+      expect is_spelled(rebus_letters, piece, guess)
+        == is_spelled_by_search(rebus_letters, piece, guess)
     }
   }
 }

@@ -18,27 +18,28 @@ inline fn Placement.fits(self, guess: Reading, shift: Int) -> Bool {
 
 // Whether the piece belongs with this run of words, and isn't just in a word beside it. It has to
 // be at its true distance from either end, or within half the rebus of that if it's a whole word.
-fn Placement.goes_with(self, rebus: Reading, guess: Reading, run: Span) -> Bool {
-  slack = if guess.is_whole(@in_guess) { rebus.letters.size / 2 } else { 0 }
+fn Placement.goes_with(self, first_reading: Reading, guess: Reading, run: Span) -> Bool {
+  slack = if guess.is_whole(@in_guess) { first_reading.letters.size / 2 } else { 0 }
   shift = @in_guess.start - @in_rebus.start
-  (shift - run.start).abs() <= slack or (shift + rebus.letters.size - run.end).abs() <= slack
+  (shift - run.start).abs() <= slack
+    or (shift + first_reading.letters.size - run.end).abs() <= slack
 }
 
-spec fn Placement.is_true_of(self, rebus: Reading, guess: [Char]) -> Bool {
-  @piece < rebus.parts.size
+spec fn Placement.is_true_of(self, first_reading: Reading, guess: [Char]) -> Bool {
+  @piece < first_reading.parts.size
     and @in_guess.end <= guess.size
-    and guess[@in_guess.start..@in_guess.end] == rebus.at(rebus.parts[@piece])
+    and guess[@in_guess.start..@in_guess.end] == first_reading.at(first_reading.parts[@piece])
 }
 
 // Returns the pieces that stand in their places, or none of them if the guess has no attempt at the
 // whole rebus.
 pub fn pieces_in_place(puzzle: Puzzle, guess: Reading) -> List<Size> {
-  claim every piece in result { has_letters_of(puzzle.first, piece, guess) }
+  claim every piece in result { has_letters_of(puzzle.first_reading, piece, guess) }
 
   // This couldn't pass `is_attempt`, and leaving now keeps a huge guess from needing a huge table.
-  if guess.letters.size > 3 * puzzle.first.letters.size { return [] }
+  if guess.letters.size > 3 * puzzle.first_reading.letters.size { return [] }
 
-  runs = locate.plain_attempts(puzzle.second, guess)
+  runs = locate.plain_attempts(puzzle.phrase, guess)
   if runs.is_empty() { return judge_closest(puzzle, guess) }
 
   var pieces = List<Size>()
@@ -54,7 +55,7 @@ pub fn pieces_in_place(puzzle: Puzzle, guess: Reading) -> List<Size> {
 // size of the rest of the guess is used, so no letter there can earn or cost a piece.
 fn judge(puzzle: Puzzle, guess: Reading, run: Span) -> List<Size> {
   require run.end <= guess.letters.size
-  claim every piece in result { has_letters_of(puzzle.first, piece, guess) }
+  claim every piece in result { has_letters_of(puzzle.first_reading, piece, guess) }
 
   words = guess.excerpt(run)
   if is_first_reading(puzzle, words) { return [] }
@@ -66,13 +67,13 @@ fn judge(puzzle: Puzzle, guess: Reading, run: Span) -> List<Size> {
 // Judges a guess that doesn't show which of its words are the attempt. Only those that come closest
 // to the rebus can have a piece in its place.
 fn judge_closest(puzzle: Puzzle, guess: Reading) -> List<Size> {
-  claim every piece in result { has_letters_of(puzzle.first, piece, guess) }
+  claim every piece in result { has_letters_of(puzzle.first_reading, piece, guess) }
 
   if is_first_reading(puzzle, guess) { return [] }
   in_guess = place(puzzle, guess)
   if not has_print(puzzle, in_guess) { return [] }
 
-  run = locate.closest_words(puzzle.first.letters, guess)
+  run = locate.closest_words(puzzle.first_reading.letters, guess)
   words = guess.excerpt(run)
   in_words = if run.size() == guess.letters.size { copy in_guess } else { place(puzzle, words) }
   in_place = standing(puzzle, words, in_words)
@@ -93,7 +94,8 @@ fn widened(puzzle: Puzzle, guess: Reading, placed: [Placement], run: Span) -> Sp
   claim result.end <= guess.letters.size
 
   print = placed.filter(placement => {
-    puzzle.kinds[placement.piece] is :printed and placement.goes_with(puzzle.first, guess, run)
+    puzzle.kinds[placement.piece] is :printed
+      and placement.goes_with(puzzle.first_reading, guess, run)
   })
 
   var wider = run
@@ -107,19 +109,23 @@ fn widened(puzzle: Puzzle, guess: Reading, placed: [Placement], run: Span) -> Sp
 
 // Returns those of the placed pieces that stand in their places.
 fn standing(puzzle: Puzzle, words: Reading, placed: [Placement]) -> List<Size> {
-  proved require every placement in placed { placement.is_true_of(puzzle.first, words.letters) }
-  claim every piece in result { has_letters_of(puzzle.first, piece, words) }
+  proved require every placement in placed {
+    placement.is_true_of(puzzle.first_reading, words.letters)
+  }
+
+  claim every piece in result { has_letters_of(puzzle.first_reading, piece, words) }
 
   var in_place = List<Size>()
   for index, placement in placed {
-    if is_in_place(puzzle.second, words, placed, index) { in_place.push(placement.piece) }
+    if is_in_place(puzzle.phrase, words, placed, index) { in_place.push(placement.piece) }
   }
 
   in_place
 }
 
-spec fn has_letters_of(rebus: Reading, piece: Size, text: Reading) -> Bool {
-  piece < rebus.parts.size and text.has_in_a_row(rebus.at(rebus.parts[piece]))
+spec fn has_letters_of(first_reading: Reading, piece: Size, text: Reading) -> Bool {
+  piece < first_reading.parts.size
+    and text.has_in_a_row(first_reading.at(first_reading.parts[piece]))
 }
 
 // Letters that are joined to a piece have to be just enough for its missing neighbors. Otherwise
@@ -164,7 +170,7 @@ fn has_word_lengths(phrase: Reading, guess: Reading, from: Size, to: Size, shift
 // A solver who writes out the first reading is naming pictures, so "tavola" isn't "ola". That can
 // only be told from a try at the phrase if the phrase doesn't look the same.
 fn is_first_reading(puzzle: Puzzle, text: Reading) -> Bool {
-  copies_print(puzzle, text) and not copies_print(puzzle, puzzle.second)
+  copies_print(puzzle, text) and not copies_print(puzzle, puzzle.phrase)
 }
 
 // Whether this run is one word of a first reading that has a word for each piece. So for
@@ -183,9 +189,9 @@ fn names_a_picture(puzzle: Puzzle, guess: Reading, run: Span) -> Bool {
 fn has_word_per_piece(puzzle: Puzzle, guess: Reading, first: Int) -> Bool {
   require first <= guess.parts.size
 
-  for piece, span in puzzle.first.parts {
+  for piece, span in puzzle.first_reading.parts {
     typed = guess.part(first + piece) else return false
-    if puzzle.kinds[piece] is :printed and typed != puzzle.first.at(span) { return false }
+    if puzzle.kinds[piece] is :printed and typed != puzzle.first_reading.at(span) { return false }
   }
 
   true
@@ -194,10 +200,10 @@ fn has_word_per_piece(puzzle: Puzzle, guess: Reading, first: Int) -> Bool {
 // Whether this text has all the printed pieces in order, as whole words.
 fn copies_print(puzzle: Puzzle, text: Reading) -> Bool {
   var rest = text.parts[..]
-  for piece, span in puzzle.first.parts {
+  for piece, span in puzzle.first_reading.parts {
     if puzzle.kinds[piece] is :pictured { continue }
     found = rest.first_where(word => {
-      text.letters[word.start..].starts_with(puzzle.first.at(span))
+      text.letters[word.start..].starts_with(puzzle.first_reading.at(span))
         and text.is_break(word.start + span.size())
     })
 
@@ -212,7 +218,7 @@ fn copies_print(puzzle: Puzzle, text: Reading) -> Bool {
 // rebus, taken together. In anything else, a short piece would too often turn up by chance.
 fn is_attempt(puzzle: Puzzle, placed: [Placement], guess_size: Size) -> Bool {
   shared_letters = placed.sum(placement => i128(placement.in_guess.size()))
-  has_print(puzzle, placed) and 4 * shared_letters >= guess_size + puzzle.first.letters.size
+  has_print(puzzle, placed) and 4 * shared_letters >= guess_size + puzzle.first_reading.letters.size
 }
 
 fn has_print(puzzle: Puzzle, placed: [Placement]) -> Bool {
@@ -230,7 +236,7 @@ fn sets_print_apart(puzzle: Puzzle, words: Reading, placed: [Placement]) -> Bool
   placed.any(placement => {
     puzzle.kinds[placement.piece] is :printed
       and words.is_whole(placement.in_guess)
-      and not puzzle.second.is_whole(placement.in_rebus)
+      and not puzzle.phrase.is_whole(placement.in_rebus)
   })
 }
 
@@ -245,20 +251,20 @@ inline fn Score.plus(self, kind: PieceKind, worth: Int) -> Score {
 
 // Finds whole pieces in the guess, in order and without overlap, so that they score the most.
 fn place(puzzle: Puzzle, guess: Reading) -> List<Placement> {
-  claim every placement in result { placement.is_true_of(puzzle.first, guess.letters) }
+  claim every placement in result { placement.is_true_of(puzzle.first_reading, guess.letters) }
 
-  rebus = puzzle.first
+  first_reading = puzzle.first_reading
   size = guess.letters.size
 
   // best[piece][at] is the most that the pieces from `piece` on score in the letters from `at` on.
   var best =
-    List.filled(rebus.parts.size + 1, List.filled(size + 1, Score { printed: 0, worth: 0 }))
-  for piece, span in reverse rebus.parts {
+    List.filled(first_reading.parts.size + 1, List.filled(size + 1, Score { printed: 0, worth: 0 }))
+  for piece, span in reverse first_reading.parts {
     invariant is_bounded(best, size)
 
     for at in reverse 0..size {
       best[piece][at] = max(best[piece + 1][at], best[piece][at + 1])
-      if worth_at(rebus, span, guess, at) is some(worth) {
+      if worth_at(first_reading, span, guess, at) is some(worth) {
         score = best[piece + 1][at + span.size()].plus(puzzle.kinds[piece], worth)
         best[piece][at] = max(best[piece][at], score)
       }
@@ -266,10 +272,10 @@ fn place(puzzle: Puzzle, guess: Reading) -> List<Placement> {
   }
 
   var placed = List<Placement>(), piece = 0, at = 0
-  while piece < rebus.parts.size and at < size {
-    span = rebus.parts[piece]
+  while piece < first_reading.parts.size and at < size {
+    span = first_reading.parts[piece]
     end = at + span.size()
-    if worth_at(rebus, span, guess, at) is some(worth)
+    if worth_at(first_reading, span, guess, at) is some(worth)
         and best[piece][at] == best[piece + 1][end].plus(puzzle.kinds[piece], worth) {
       placed.push(Placement { piece, in_rebus: span, in_guess: Span { start: at, end } })
       (piece, at) = (piece + 1, end)
@@ -295,11 +301,12 @@ spec fn is_bounded(best: [List<Score>], letters: Int) -> Bool {
 // Scores a piece at one position in the guess, or returns none if its letters aren't there. It's
 // worth more as a word of its own, and a little more at its true distance from either end. Those
 // settle where a repeated letter belongs.
-fn worth_at(rebus: Reading, piece: Span, guess: Reading, at: Size) -> Int? {
-  require piece.end <= rebus.letters.size, at <= guess.letters.size
+fn worth_at(first_reading: Reading, piece: Span, guess: Reading, at: Size) -> Int? {
+  require piece.end <= first_reading.letters.size, at <= guess.letters.size
 
-  if not guess.letters[at..].starts_with(rebus.at(piece)) { return none }
-  is_in_step = at == piece.start or guess.letters.size - at == rebus.letters.size - piece.start
+  if not guess.letters[at..].starts_with(first_reading.at(piece)) { return none }
+  is_in_step =
+    at == piece.start or guess.letters.size - at == first_reading.letters.size - piece.start
   is_whole = guess.is_whole(Span { start: at, end: at + piece.size() })
   2 * piece.size() + (if is_whole { 2 } else { 0 }) + (if is_in_step { 1 } else { 0 })
 }

@@ -21,15 +21,15 @@ fn puzzle_of(pieces: [Text]) -> Puzzle {
 
 // Two for each letter, two for being whole words, and one for being at the true distance from
 // either end.
-fn plain_worth(rebus: Reading, piece: Span, guess: Reading, at: Size) -> Int? {
+fn plain_worth(first_reading: Reading, piece: Span, guess: Reading, at: Size) -> Int? {
   end = at + piece.size()
-  if end > guess.letters.size or guess.letters[at..end] != rebus.at(piece) { return none }
+  if end > guess.letters.size or guess.letters[at..end] != first_reading.at(piece) { return none }
   var worth = 2 * piece.size()
   if guess.parts.any(word => word.start == at) and guess.parts.any(word => word.end == end) {
     worth += 2
   }
 
-  if at == piece.start or guess.letters[end..].size == rebus.letters[piece.end..].size {
+  if at == piece.start or guess.letters[end..].size == first_reading.letters[piece.end..].size {
     worth += 1
   }
 
@@ -39,11 +39,11 @@ fn plain_worth(rebus: Reading, piece: Span, guess: Reading, at: Size) -> Int? {
 // Tries every way to place the pieces from `piece` on. Returns the most that can be printed ones,
 // and then the most that they can be worth.
 fn best_by_search(puzzle: Puzzle, guess: Reading, piece: Size, from: Size) -> (Int, Int) {
-  span = puzzle.first.parts.get(piece) else return (0, 0)
+  span = puzzle.first_reading.parts.get(piece) else return (0, 0)
   this_printed = if puzzle.kinds[piece] is :printed { 1 } else { 0 }
   var best = best_by_search(puzzle, guess, piece + 1, from)
   for at in from..guess.letters.size {
-    this_worth = plain_worth(puzzle.first, span, guess, at) else continue
+    this_worth = plain_worth(puzzle.first_reading, span, guess, at) else continue
     (printed, worth) = best_by_search(puzzle, guess, piece + 1, at + span.size())
     best = max(best, (printed + this_printed, worth + this_worth))
   }
@@ -73,9 +73,9 @@ test "pieces are placed in order, as well as a full search could" (
   var printed = 0, worth = 0, next_piece = 0, next_letter = 0
   for placement in place(puzzle, guess) {
     expect placement.piece >= next_piece and placement.in_guess.start >= next_letter
-    expect guess.at(placement.in_guess) == puzzle.first.part(placement.piece)
+    expect guess.at(placement.in_guess) == puzzle.first_reading.part(placement.piece)
     if puzzle.kinds[placement.piece] is :printed { printed += 1 }
-    worth += plain_worth(puzzle.first, placement.in_rebus, guess, placement.in_guess.start)
+    worth += plain_worth(puzzle.first_reading, placement.in_rebus, guess, placement.in_guess.start)
       else panic("absent")
     (next_piece, next_letter) = (placement.piece + 1, placement.in_guess.end)
   }

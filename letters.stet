@@ -139,7 +139,7 @@ pub spec fn Reading.has_in_a_row(self, wanted: [Char]) -> Bool {
   any start in 0..@letters.size + 1 { @has_at(start, wanted) }
 }
 
-pub fn Reading.contains(self, wanted: [Char]) -> Bool {
+pub fn Reading.contains_in_a_row(self, wanted: [Char]) -> Bool {
   claim result == @has_in_a_row(wanted)
 
   for start in 0..@letters.size + 1 {

@@ -49,18 +49,18 @@ inline fn Fit.with_gap(self) -> Fit { Fit { ..self, edits: @edits + 1, gaps: @ga
 
 // Returns the run of words that takes the fewest edits to spell the rebus. Of several, it's the one
 // with the fewest letters to add or remove, and then the first.
-pub fn closest_words(rebus: [Char], guess: Reading) -> Span {
+pub fn closest_words(rebus_letters: [Char], guess: Reading) -> Span {
   claim result.end <= guess.letters.size
 
-  // row[j] is the best fit to rebus[..j] of the letters from the start of some word up to `at`.
-  var row = List.filled_by(rebus.size + 1, j => Fit { edits: j, gaps: j, start: 0 })
-  var best = row[rebus.size], end = 0
+  // row[j] is the best fit to rebus_letters[..j] of the letters from some word's start up to `at`.
+  var row = List.filled_by(rebus_letters.size + 1, j => Fit { edits: j, gaps: j, start: 0 })
+  var best = row[rebus_letters.size], end = 0
   for at, letter in guess.letters {
     invariant every k, fit in row { fit.gaps <= fit.edits <= at + k and fit.start <= at }
 
     var diagonal = row[0]
     row[0] = diagonal.with_gap()
-    for j, wanted in rebus {
+    for j, wanted in rebus_letters {
       invariant diagonal.gaps <= diagonal.edits <= at + j and diagonal.start <= at
 
       paired = Fit { ..diagonal, edits: diagonal.edits + if letter == wanted { 0 } else { 1 } }
@@ -70,7 +70,7 @@ pub fn closest_words(rebus: [Char], guess: Reading) -> Span {
 
     // Between two words, one run may end and another start.
     if not guess.is_break(at + 1) { continue }
-    if row[rebus.size] < best { (best, end) = (row[rebus.size], at + 1) }
+    if row[rebus_letters.size] < best { (best, end) = (row[rebus_letters.size], at + 1) }
     for j in 0..row.size {
       row[j] = min(row[j], Fit { edits: j, gaps: j, start: at + 1 })
     }

@@ -66,12 +66,13 @@ test "the closest words are those that a search of every run finds" (
   phrase: [Stroke; 9],
   typed: [Stroke; 18],
 ) {
-  rebus = reading_of(phrase).letters
+  rebus_letters = reading_of(phrase).letters
   guess = reading_of(typed)
   var runs: List<Span> = [Span { start: 0, end: 0 }]
   for index, first in guess.parts {
     for last in guess.parts[index..] { runs.push(Span { start: first.start, end: last.end }) }
   }
 
-  expect closest_words(rebus, guess) == runs.min_by(run => cost_between(guess.at(run), rebus))
+  expect closest_words(rebus_letters, guess)
+    == runs.min_by(run => cost_between(guess.at(run), rebus_letters))
 }

@@ -8,26 +8,30 @@ import ./puzzle { Puzzle }
 pub fn comes_close(puzzle: Puzzle, guess: Reading, wanted: [Char]) -> Bool {
   claim result == any span in guess.parts {
     is_close(guess.at(span), wanted)
-      and (every piece in puzzle.first.parts { puzzle.first.at(piece) != guess.at(span) })
-      and (every word in puzzle.second.parts { puzzle.second.at(word) != guess.at(span) })
+      and (every piece in puzzle.first_reading.parts {
+        puzzle.first_reading.at(piece) != guess.at(span)
+      })
+      and (every word in puzzle.phrase.parts { puzzle.phrase.at(word) != guess.at(span) })
       and every piece, words in puzzle.piece_words {
-        if words.has_part(guess.at(span)) { puzzle.first.at(puzzle.first.parts[piece]) == wanted }
+        if words.has_part(guess.at(span)) {
+          puzzle.first_reading.at(puzzle.first_reading.parts[piece]) == wanted
+        }
       }
   }
 
   guess.parts.any(span => {
     typed = guess.at(span)
     is_close(typed, wanted)
-      and not puzzle.first.has_part(typed)
-      and not puzzle.second.has_part(typed)
+      and not puzzle.first_reading.has_part(typed)
+      and not puzzle.phrase.has_part(typed)
       and not is_in_another_piece(puzzle, typed, wanted)
   })
 }
 
 // So "vino" is close to "di vino", but not to a "pino" in the same rebus.
 fn is_in_another_piece(puzzle: Puzzle, typed: [Char], wanted: [Char]) -> Bool {
-  for index, piece in puzzle.first.parts {
-    if puzzle.first.at(piece) != wanted and puzzle.piece_words[index].has_part(typed) {
+  for index, piece in puzzle.first_reading.parts {
+    if puzzle.first_reading.at(piece) != wanted and puzzle.piece_words[index].has_part(typed) {
       return true
     }
   }

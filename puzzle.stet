@@ -55,37 +55,40 @@ pub type BadPuzzle =
 // A checked rebus. It never changes, so any number of threads can start sessions from one.
 pub type Puzzle {
   pub readonly kinds: List<PieceKind>,
-  // Divided into pieces.
-  pub readonly first: Reading,
+  // The rebus's letters, divided into pieces.
+  pub readonly first_reading: Reading,
   // Each piece by itself, divided into its words.
   pub readonly piece_words: List<Reading>,
-  // Divided into the phrase's words.
-  pub readonly second: Reading,
-  pub readonly phrase: Text,
+  // The same letters as the first reading, divided afresh into words.
+  pub readonly phrase: Reading,
+  // The phrase as the author wrote it.
+  pub readonly phrase_text: Text,
   pub readonly hints: List<Hint>,
   // Each hint's text, in the form in which hints are compared.
   pub readonly wordings: List<Text>,
 }
-  claim @kinds.size == @first.parts.size and @piece_words.size == @first.parts.size
+  claim @kinds.size == @first_reading.parts.size and @piece_words.size == @first_reading.parts.size
   claim @wordings.size == @hints.size
   claim every index, hint in @hints { @wordings[index] == wording_of(hint.text) }
   // **Same letters.**
-  claim @first.letters == @second.letters
-  claim identical(@second, Reading.of_words(@phrase))
+  claim @first_reading.letters == @phrase.letters
+  claim identical(@phrase, Reading.of_words(@phrase_text))
   // **Divided afresh.**
-  claim @piece_words.flat_map(words => words.part_list()) != @second.part_list()
+  claim @piece_words.flat_map(words => words.part_list()) != @phrase.part_list()
   claim every hint in @hints {
     match hint.about {
       :piece(piece) => 0 <= piece < @kinds.size and @kinds[piece] is :pictured
-      :word(word) => 0 <= word < @second.parts.size
+      :word(word) => 0 <= word < @phrase.parts.size
     }
   }
   // **No spoiler.**
-  claim every hint in @hints { not Reading.of_words(hint.text).contains(@second.letters) }
-  claim every hint in @hints { not Reading.of_words(hint.text).has_in_order(@second) }
+  claim every hint in @hints {
+    not Reading.of_words(hint.text).contains_in_a_row(@phrase.letters)
+  }
+  claim every hint in @hints { not Reading.of_words(hint.text).has_in_order(@phrase) }
   claim every hint in @hints {
     if hint.about is :word(word) {
-      not Reading.of_words(hint.text).has_part(@second.at(@second.parts[word]))
+      not Reading.of_words(hint.text).has_part(@phrase.at(@phrase.parts[word]))
     }
   }
 
@@ -142,17 +145,17 @@ fn RawHint.decoded(self) -> Hint {
 }
 
 // Checks a rebus whose texts are known to be UTF-8.
-pub fn Puzzle.of_texts(pieces: [Piece], phrase: Str, hints: [Hint]) -> Puzzle fails BadPuzzle {
+pub fn Puzzle.of_texts(pieces: [Piece], phrase_text: Str, hints: [Hint]) -> Puzzle fails BadPuzzle {
   // **Same letters.** A rebus is accepted only if its readings agree.
-  spec readings_agree = pieces.flat_map(piece => letters_of(piece.text)) == letters_of(phrase)
+  spec readings_agree = pieces.flat_map(piece => letters_of(piece.text)) == letters_of(phrase_text)
   claim if succeeds {
-    readings_agree and result.phrase == phrase and result.hints == hints
+    readings_agree and result.phrase_text == phrase_text and result.hints == hints
   }
 
   // The rules of a session speak of the stored pieces, so those have to be the author's.
   claim if succeeds {
     result.kinds == pieces.map(piece => piece.kind) and every index, piece in pieces {
-      result.first.at(result.first.parts[index]) == letters_of(piece.text)
+      result.first_reading.at(result.first_reading.parts[index]) == letters_of(piece.text)
     }
   }
 
@@ -167,14 +170,14 @@ pub fn Puzzle.of_texts(pieces: [Piece], phrase: Str, hints: [Hint]) -> Puzzle fa
     and pieces.any(piece => piece.kind is :pictured)
     and (every piece in pieces { not letters_of(piece.text).is_empty() })
     and every hint in hints {
-      is_in_rebus(hint.about, pieces, Reading.of_words(phrase))
+      is_in_rebus(hint.about, pieces, Reading.of_words(phrase_text))
         and not is_invisible(hint.text)
-        and not spells_answer(hint.text, Reading.of_words(phrase))
-        and not has_its_word(hint, Reading.of_words(phrase))
+        and not spells_answer(hint.text, Reading.of_words(phrase_text))
+        and not has_its_word(hint, Reading.of_words(phrase_text))
     }
 
   spec first_words = words_of_each(pieces).flat_map(words => words.part_list())
-  spec is_divided_afresh = first_words != Reading.of_words(phrase).part_list()
+  spec is_divided_afresh = first_words != Reading.of_words(phrase_text).part_list()
   claim succeeds == (has_no_other_fault and is_divided_afresh)
 
   // A refusal blames something that's really wrong.
@@ -191,24 +194,24 @@ pub fn Puzzle.of_texts(pieces: [Piece], phrase: Str, hints: [Hint]) -> Puzzle fa
   }
 
   claim if fails :hint_without_word(index) {
-    hints[index].about is :word(word) and not (0 <= word < Reading.of_words(phrase).parts.size)
+    hints[index].about is :word(word) and not (0 <= word < Reading.of_words(phrase_text).parts.size)
   }
 
   claim if fails :blank_hint(index) { is_invisible(hints[index].text) }
   claim if fails :hint_spells_answer(index) {
-    spells_answer(hints[index].text, Reading.of_words(phrase))
+    spells_answer(hints[index].text, Reading.of_words(phrase_text))
   }
 
   claim if fails :hint_has_its_word(index) {
-    has_its_word(hints[index], Reading.of_words(phrase))
-      and not spells_answer(hints[index].text, Reading.of_words(phrase))
+    has_its_word(hints[index], Reading.of_words(phrase_text))
+      and not spells_answer(hints[index].text, Reading.of_words(phrase_text))
   }
 
-  first = first_reading(pieces)
-  second = Reading.of_words(phrase)
+  first_reading = read_pieces(pieces)
+  phrase = Reading.of_words(phrase_text)
   if not pieces.any(piece => piece.kind is :pictured) { fail :no_pictures }
-  if first.letters != second.letters {
-    fail :readings_differ(first.letters.common_prefix(second.letters).size)
+  if first_reading.letters != phrase.letters {
+    fail :readings_differ(first_reading.letters.common_prefix(phrase.letters).size)
   }
 
   kinds = pieces.map(piece => piece.kind)
@@ -217,21 +220,21 @@ pub fn Puzzle.of_texts(pieces: [Piece], phrase: Str, hints: [Hint]) -> Puzzle fa
       :piece(piece) => if kinds.get(piece) is not some(:pictured) {
         fail :hint_without_picture(index)
       }
-      :word(word) => if second.part(word) is none { fail :hint_without_word(index) }
+      :word(word) => if phrase.part(word) is none { fail :hint_without_word(index) }
     }
 
     if is_invisible(hint.text) { fail :blank_hint(index) }
-    if spells_answer(hint.text, second) { fail :hint_spells_answer(index) }
-    if has_its_word(hint, second) { fail :hint_has_its_word(index) }
+    if spells_answer(hint.text, phrase) { fail :hint_spells_answer(index) }
+    if has_its_word(hint, phrase) { fail :hint_has_its_word(index) }
   }
 
   piece_words = words_of_each(pieces)
-  if piece_words.flat_map(words => words.part_list()) == second.part_list() {
+  if piece_words.flat_map(words => words.part_list()) == phrase.part_list() {
     fail :not_divided_afresh
   }
 
   wordings = hints.map(hint => wording_of(hint.text))
-  Puzzle { kinds, first, piece_words, second, phrase, hints, wordings }
+  Puzzle { kinds, first_reading, piece_words, phrase, phrase_text, hints, wordings }
 }
 
 spec fn is_in_rebus(subject: Subject, pieces: [Piece], phrase: Reading) -> Bool {
@@ -250,7 +253,7 @@ fn spells_answer(hint: Str, phrase: Reading) -> Bool {
   claim result == (words.has_in_a_row(phrase.letters) or words.has_in_order(phrase))
 
   written = Reading.of_words(hint)
-  written.contains(phrase.letters) or written.contains_in_order(phrase)
+  written.contains_in_a_row(phrase.letters) or written.contains_in_order(phrase)
 }
 
 fn has_its_word(hint: Hint, phrase: Reading) -> Bool {
@@ -267,7 +270,7 @@ fn words_of_each(pieces: [Piece]) -> List<Reading> {
   pieces.map(piece => Reading.of_words(piece.text))
 }
 
-fn first_reading(pieces: [Piece]) -> Reading fails BadPuzzle {
+fn read_pieces(pieces: [Piece]) -> Reading fails BadPuzzle {
   claim if succeeds {
     result.letters == pieces.flat_map(piece => letters_of(piece.text))
   }
@@ -293,8 +296,8 @@ fn first_reading(pieces: [Piece]) -> Reading fails BadPuzzle {
 
 // Returns how many letters each word of the answer has. It's usually printed above the picture.
 export fn Puzzle.diagram(self) -> List<Size> {
-  claim result.size == @second.parts.size
-  claim every index, word in @second.parts { result[index] == @second.at(word).size }
+  claim result.size == @phrase.parts.size
+  claim every index, word in @phrase.parts { result[index] == @phrase.at(word).size }
 
-  @second.parts.map(word => word.size())
+  @phrase.parts.map(word => word.size())
 }

@@ -60,7 +60,7 @@ pub type Reply =
 // Why a guess can't be read. The session is left as it was.
 pub type BadGuess = not_utf8
 
-// One solver's attempt at one rebus.
+// One solver's progress on one rebus.
 pub type Session {
   puzzle: Puzzle,
   // For each letter, whether it's printed, or is in a piece or a word that a guess had right.
@@ -81,8 +81,8 @@ pub type Session {
   // Every guess that was judged.
   guesses: ProofOnly<List<Reading>> = proof_only([]),
 }
-  claim @known.size == @puzzle.first.letters.size and @given.size == @puzzle.hints.size
-  claim @found.size == @puzzle.second.parts.size and @helped.size == @found.size
+  claim @known.size == @puzzle.first_reading.letters.size and @given.size == @puzzle.hints.size
+  claim @found.size == @puzzle.phrase.parts.size and @helped.size == @found.size
   claim @shown.size == @found.size
   claim every word, is_helped in @helped {
     is_helped
@@ -90,14 +90,14 @@ pub type Session {
         or any index, hint in @puzzle.hints { @given[index] and hint.about == :word(word) })
   }
   // Printed letters are never left to solve.
-  claim every piece, span in @puzzle.first.parts {
+  claim every piece, span in @puzzle.first_reading.parts {
     if @puzzle.kinds[piece] is :printed { @knows(span) }
   }
   // **Fair credit.** No picture is solved, even in part, before its letters were written.
   claim is_earned(@known, @puzzle, @guesses)
   // **Fair credit.** No word is found before it was written whole.
-  claim every word, span in @puzzle.second.parts {
-    if @found[word] { wrote_word(@guesses, @puzzle.second.at(span)) }
+  claim every word, span in @puzzle.phrase.parts {
+    if @found[word] { wrote_word(@guesses, @puzzle.phrase.at(span)) }
   }
   // Finding the answer finds every word.
   claim if @ending == :found { @has_every_word() }
@@ -140,18 +140,18 @@ export fn Session.new(puzzle: Puzzle) -> Session {
   // **Fair credit.** Nothing has been guessed, and every picture and word is left to find.
   claim result.guesses.size == 0 and not result.found.has(true)
   claim result.last_near_piece is none and result.last_near_word is none
-  claim every piece, span in puzzle.first.parts {
+  claim every piece, span in puzzle.first_reading.parts {
     result.knows(span) == (puzzle.kinds[piece] is :printed)
   }
 
-  var known = List.filled(puzzle.first.letters.size, false)
-  for index, piece in puzzle.first.parts {
+  var known = List.filled(puzzle.first_reading.letters.size, false)
+  for index, piece in puzzle.first_reading.parts {
     if puzzle.kinds[index] is :printed { learn(edit known, piece) }
   }
 
-  found = List.filled(puzzle.second.parts.size, false)
-  shown = List.filled(puzzle.second.parts.size, false)
-  helped = List.filled(puzzle.second.parts.size, false)
+  found = List.filled(puzzle.phrase.parts.size, false)
+  shown = List.filled(puzzle.phrase.parts.size, false)
+  helped = List.filled(puzzle.phrase.parts.size, false)
   Session { puzzle, known, found, shown, given: List.filled(puzzle.hints.size, false), helped }
 }
 
@@ -168,16 +168,16 @@ export fn Session.guess(edit self, typed: [u8]) -> Reply fails BadGuess {
   claim if succeeds and result is :answer(answer) { @is_its_answer(answer) }
 
   claim if old @ending is none and typed.utf8() is some(text) {
-    is_the_phrase = identical(Reading.of_words(text), Reading.of_words(@puzzle.phrase))
+    is_the_phrase = identical(Reading.of_words(text), Reading.of_words(@puzzle.phrase_text))
     @ending == if is_the_phrase { some(:found) } else { none }
   }
 
   // **Fair credit.** A piece is solved by its word, wherever that stands in the guess, and even if
   // it's written as several words.
   claim if old @ending is none and typed.utf8() is some(text) {
-    every piece, span in @puzzle.first.parts {
+    every piece, span in @puzzle.first_reading.parts {
       if @puzzle.kinds[piece] is :pictured
-          and Reading.of_words(text).spells(@puzzle.first.at(span)) {
+          and Reading.of_words(text).spells(@puzzle.first_reading.at(span)) {
         @knows(span)
       }
     }
@@ -190,12 +190,12 @@ export fn Session.guess(edit self, typed: [u8]) -> Reply fails BadGuess {
 
   // A confirmation names solved pictures and written words, each once and in order.
   claim if succeeds and result is :confirmation(right) and typed.utf8() is some(text) {
-    @is_true(right, Reading.of_words(text))
+    @is_true_confirmation(right, Reading.of_words(text))
   }
 
   // It names each piece that the guess solved, and just the words of the phrase that it has.
   claim if succeeds and @ending is none {
-    every piece, span in @puzzle.first.parts {
+    every piece, span in @puzzle.first_reading.parts {
       if @knows(span) and not (old self).knows(span) {
         result is :confirmation(right) and right.pieces.has(piece)
       }
@@ -203,7 +203,7 @@ export fn Session.guess(edit self, typed: [u8]) -> Reply fails BadGuess {
   }
 
   claim if succeeds and @ending is none and typed.utf8() is some(text) {
-    every word in 0..@puzzle.second.parts.size {
+    every word in 0..@puzzle.phrase.parts.size {
       (result is :confirmation(right) and right.words.has(word))
         == align.has_word(@puzzle, Reading.of_words(text), old @found, old @helped, word)
     }
@@ -219,9 +219,9 @@ export fn Session.guess(edit self, typed: [u8]) -> Reply fails BadGuess {
 
   // It names each picture that those words cover, even if that was solved before.
   claim if succeeds and result is :confirmation(right) {
-    every piece, span in @puzzle.first.parts {
+    every piece, span in @puzzle.first_reading.parts {
       if @puzzle.kinds[piece] is :pictured
-          and every at in span.start..span.end { is_in_parts(at, @puzzle.second, right.words) } {
+          and every at in span.start..span.end { is_in_parts(at, @puzzle.phrase, right.words) } {
         right.pieces.has(piece)
       }
     }
@@ -232,8 +232,8 @@ export fn Session.guess(edit self, typed: [u8]) -> Reply fails BadGuess {
     every at in 0..@known.size {
       if @known[at] and not (old @known)[at] {
         result is :confirmation(right)
-          and (is_in_parts(at, @puzzle.first, right.pieces)
-            or is_in_parts(at, @puzzle.second, right.words))
+          and (is_in_parts(at, @puzzle.first_reading, right.pieces)
+            or is_in_parts(at, @puzzle.phrase, right.words))
       }
     }
   }
@@ -258,11 +258,11 @@ export fn Session.guess(edit self, typed: [u8]) -> Reply fails BadGuess {
   var pieces = align.right_pieces(@puzzle, guess)
   words = align.right_words(@puzzle, guess, @found, @helped)
   @guesses = proof_only(@guesses + [guess])
-  learn_parts(edit @known, @puzzle.first, pieces)
-  learn_parts(edit @known, @puzzle.second, words)
+  learn_parts(edit @known, @puzzle.first_reading, pieces)
+  learn_parts(edit @known, @puzzle.phrase, words)
   for word in words { @found[word] = true }
   prove is_earned(@known, @puzzle, @guesses)
-  if guess.is_same_as(@puzzle.second) {
+  if guess.is_same_as(@puzzle.phrase) {
     @found = List.filled(@found.size, true)
     @ending = :found
     return @answer(:found)
@@ -339,7 +339,7 @@ export fn Session.show_word(edit self) -> Reply {
   // **No wasted word.** It's the first that was neither found nor shown, with the phrase's letters.
   claim if result is :shown_word(word) {
     (old self).is_first_hidden(word.position)
-      and word.letters.char_list() == @puzzle.second.at(@puzzle.second.parts[word.position])
+      and word.letters.char_list() == @puzzle.phrase.at(@puzzle.phrase.parts[word.position])
   }
 
   // That word is remembered as shown, and no other.
@@ -373,7 +373,7 @@ export fn Session.show_word(edit self) -> Reply {
   position = @word_to_show() else return reply
   @shown[position] = true
   @helped[position] = true
-  letters = Text.from_chars(@puzzle.second.at(@puzzle.second.parts[position]))
+  letters = Text.from_chars(@puzzle.phrase.at(@puzzle.phrase.parts[position]))
   :shown_word(ShownWord { position, letters })
 }
 
@@ -390,19 +390,19 @@ export fn Session.give_up(edit self) -> Reply {
 // Returns the pictured pieces that the solver doesn't have yet, in order.
 export fn Session.unsolved(self) -> List<Size> {
   claim align.is_rising(result)
-  claim every piece in result { piece < @puzzle.first.parts.size }
-  claim every piece, span in @puzzle.first.parts { result.has(piece) == not @knows(span) }
+  claim every piece in result { piece < @puzzle.first_reading.parts.size }
+  claim every piece, span in @puzzle.first_reading.parts { result.has(piece) == not @knows(span) }
 
   // **Fair credit.** A picture stays on the list until the solver has written all its letters.
-  claim every piece, span in @puzzle.first.parts {
+  claim every piece, span in @puzzle.first_reading.parts {
     if @puzzle.kinds[piece] is :pictured and not result.has(piece) {
-      wrote_piece(@guesses, @puzzle.first.at(span))
-        or every at in span.start..span.end { wrote_word_at(@guesses, @puzzle.second, at) }
+      wrote_piece(@guesses, @puzzle.first_reading.at(span))
+        or every at in span.start..span.end { wrote_word_at(@guesses, @puzzle.phrase, at) }
     }
   }
 
   var pieces = List<Size>()
-  for piece in 0..@puzzle.first.parts.size {
+  for piece in 0..@puzzle.first_reading.parts.size {
     if not @is_solved(piece) { pieces.push(piece) }
   }
 
@@ -412,12 +412,12 @@ export fn Session.unsolved(self) -> List<Size> {
 // Returns the words of the phrase that no guess has confirmed yet, in order.
 export fn Session.unfound(self) -> List<Size> {
   claim align.is_rising(result)
-  claim every word in result { word < @puzzle.second.parts.size }
-  claim every word in 0..@puzzle.second.parts.size { result.has(word) == not @found[word] }
+  claim every word in result { word < @puzzle.phrase.parts.size }
+  claim every word in 0..@puzzle.phrase.parts.size { result.has(word) == not @found[word] }
 
   // **Fair credit.** A word stays on the list until the solver has written it whole.
-  claim every word, span in @puzzle.second.parts {
-    result.has(word) or wrote_word(@guesses, @puzzle.second.at(span))
+  claim every word, span in @puzzle.phrase.parts {
+    result.has(word) or wrote_word(@guesses, @puzzle.phrase.at(span))
   }
 
   var words = List<Size>()
@@ -431,11 +431,12 @@ export fn Session.unfound(self) -> List<Size> {
 // Adds those of the candidates that are now solved, and keeps the pieces in order.
 fn Session.add_solved(self, edit pieces: List<Size>, candidates: [Size]) {
   proved require align.is_rising(pieces),
-    every piece in candidates { piece < @puzzle.first.parts.size }
+    every piece in candidates { piece < @puzzle.first_reading.parts.size }
   claim align.is_rising(pieces)
   claim every piece: Size {
     pieces.has(piece)
-      == ((old pieces).has(piece) or (candidates.has(piece) and @knows(@puzzle.first.parts[piece])))
+      == ((old pieces).has(piece)
+        or (candidates.has(piece) and @knows(@puzzle.first_reading.parts[piece])))
   }
 
   for done, piece in candidates {
@@ -446,7 +447,7 @@ fn Session.add_solved(self, edit pieces: List<Size>, candidates: [Size]) {
     invariant every other: Size {
       pieces.has(other)
         == ((old pieces).has(other)
-          or (candidates[..done].has(other) and @knows(@puzzle.first.parts[other])))
+          or (candidates[..done].has(other) and @knows(@puzzle.first_reading.parts[other])))
     }
 
     if @is_solved(piece) { pieces.push_unique(piece) }
@@ -457,17 +458,17 @@ fn Session.add_solved(self, edit pieces: List<Size>, candidates: [Size]) {
 
 // Returns the pictured pieces whose letters are all in these words of the phrase.
 fn pictures_within(puzzle: Puzzle, words: [Size]) -> List<Size> {
-  proved require every word in words { word < puzzle.second.parts.size }
-  claim every piece in result { piece < puzzle.first.parts.size }
-  claim every piece, span in puzzle.first.parts {
+  proved require every word in words { word < puzzle.phrase.parts.size }
+  claim every piece in result { piece < puzzle.first_reading.parts.size }
+  claim every piece, span in puzzle.first_reading.parts {
     result.has(piece)
       == (puzzle.kinds[piece] is :pictured
-        and every at in span.start..span.end { is_in_parts(at, puzzle.second, words) })
+        and every at in span.start..span.end { is_in_parts(at, puzzle.phrase, words) })
   }
 
-  var covered = List.filled(puzzle.second.letters.size, false), pictures = List<Size>()
-  learn_parts(edit covered, puzzle.second, words)
-  for piece, span in puzzle.first.parts {
+  var covered = List.filled(puzzle.phrase.letters.size, false), pictures = List<Size>()
+  learn_parts(edit covered, puzzle.phrase, words)
+  for piece, span in puzzle.first_reading.parts {
     if puzzle.kinds[piece] is :printed { continue }
     if covered[span.start..span.end].all(is_covered => is_covered) { pictures.push(piece) }
   }
@@ -500,10 +501,10 @@ fn learn(edit known: [Bool], span: Span) {
 }
 
 fn Session.is_solved(self, piece: Int) -> Bool {
-  require 0 <= piece < @puzzle.first.parts.size
-  claim result == @knows(@puzzle.first.parts[piece])
+  require 0 <= piece < @puzzle.first_reading.parts.size
+  claim result == @knows(@puzzle.first_reading.parts[piece])
 
-  @unknown_letters(@puzzle.first.parts[piece]) == 0
+  @unknown_letters(@puzzle.first_reading.parts[piece]) == 0
 }
 
 fn Session.unknown_letters(self, span: Span) -> Int {
@@ -560,8 +561,9 @@ fn Session.rank(self, index: Size) -> (Int, Bool, Bool, Int) {
 
   hint = @puzzle.hints[index]
   (span, was_near) = match hint.about {
-    :piece(piece) => (@puzzle.first.parts[piece], @last_near_piece is some(last) and last == piece)
-    :word(word) => (@puzzle.second.parts[word], @last_near_word is some(last) and last == word)
+    :piece(piece) =>
+      (@puzzle.first_reading.parts[piece], @last_near_piece is some(last) and last == piece)
+    :word(word) => (@puzzle.phrase.parts[word], @last_near_word is some(last) and last == word)
   }
 
   (hint.strength, hint.about is :word(_), not was_near, @unknown_letters(span))
@@ -608,15 +610,15 @@ fn Session.question_without_hints(self) -> Question {
 
 // Returns the first unsolved piece that the guess is close to.
 fn Session.nearly_solved(self, guess: Reading) -> Size? {
-  @puzzle.first.parts.find_where(span => {
-    @unknown_letters(span) > 0 and near.comes_close(@puzzle, guess, @puzzle.first.at(span))
+  @puzzle.first_reading.parts.find_where(span => {
+    @unknown_letters(span) > 0 and near.comes_close(@puzzle, guess, @puzzle.first_reading.at(span))
   })
 }
 
 // Returns the first unfound word that the guess is close to, even if all its letters are known.
 fn Session.nearly_found(self, guess: Reading) -> Size? {
-  for word, span in @puzzle.second.parts {
-    if not @found[word] and near.comes_close(@puzzle, guess, @puzzle.second.at(span)) {
+  for word, span in @puzzle.phrase.parts {
+    if not @found[word] and near.comes_close(@puzzle, guess, @puzzle.phrase.at(span)) {
       return word
     }
   }
@@ -625,5 +627,5 @@ fn Session.nearly_found(self, guess: Reading) -> Size? {
 }
 
 fn Session.answer(self, ending: Ending) -> Reply {
-  :answer(Answer { phrase: @puzzle.phrase, ending })
+  :answer(Answer { phrase: @puzzle.phrase_text, ending })
 }

@@ -9,10 +9,11 @@ spec fn keeps(before: [Bool], after: [Bool]) -> Bool {
 // Whether each known letter of a picture was written, either along with the rest of that piece, or
 // in the whole word of the phrase that it belongs to.
 spec fn is_earned(known: [Bool], puzzle: Puzzle, guesses: [Reading]) -> Bool {
-  every piece, span in puzzle.first.parts {
+  every piece, span in puzzle.first_reading.parts {
     every at in span.start..span.end {
       if known[at] and puzzle.kinds[piece] is :pictured {
-        wrote_piece(guesses, puzzle.first.at(span)) or wrote_word_at(guesses, puzzle.second, at)
+        wrote_piece(guesses, puzzle.first_reading.at(span))
+          or wrote_word_at(guesses, puzzle.phrase, at)
       }
     }
   }
@@ -51,7 +52,7 @@ spec fn Session.is_new(self, hint: Hint) -> Bool {
 
 spec fn Session.could_help(self, hint: Int) -> Bool {
   @is_new(@puzzle.hints[hint]) and match @puzzle.hints[hint].about {
-    :piece(piece) => not @knows(@puzzle.first.parts[piece])
+    :piece(piece) => not @knows(@puzzle.first_reading.parts[piece])
     :word(word) => not @found[word]
   }
 }
@@ -82,23 +83,23 @@ spec fn Session.was_last_near(self, subject: Subject) -> Bool {
 
 spec fn Session.letters_left(self, subject: Subject) -> Int {
   span = match subject {
-    :piece(piece) => @puzzle.first.parts[piece]
-    :word(word) => @puzzle.second.parts[word]
+    :piece(piece) => @puzzle.first_reading.parts[piece]
+    :word(word) => @puzzle.phrase.parts[word]
   }
 
   @known[span.start..span.end].count(is_known => not is_known)
 }
 
-spec fn Session.is_true(self, right: Confirmation, guess: Reading) -> Bool {
+spec fn Session.is_true_confirmation(self, right: Confirmation, guess: Reading) -> Bool {
   are_solved = every piece in right.pieces {
     piece < @puzzle.kinds.size
       and @puzzle.kinds[piece] is :pictured
-      and @knows(@puzzle.first.parts[piece])
+      and @knows(@puzzle.first_reading.parts[piece])
   }
 
   are_written = every word in right.words {
-    @puzzle.second.parts.get(word) is some(span)
-      and guess.has_part(@puzzle.second.at(span))
+    @puzzle.phrase.parts.get(word) is some(span)
+      and guess.has_part(@puzzle.phrase.at(span))
       and @knows(span)
   }
 
@@ -115,8 +116,8 @@ spec fn question_in(reply: Reply) -> Question? {
 
 // Whether this question may follow the guess. A near miss of a piece comes before one of a word.
 spec fn Session.is_worth_asking(self, question: Question, guess: Reading) -> Bool {
-  nears_a_piece = any piece in 0..@puzzle.first.parts.size { @nears_piece(guess, piece) }
-  nears_a_word = any word in 0..@puzzle.second.parts.size { @nears_word(guess, word) }
+  nears_a_piece = any piece in 0..@puzzle.first_reading.parts.size { @nears_piece(guess, piece) }
+  nears_a_word = any word in 0..@puzzle.phrase.parts.size { @nears_word(guess, word) }
   nears_nothing = not nears_a_piece and not nears_a_word
 
   match question {
@@ -133,21 +134,21 @@ spec fn Session.is_worth_asking(self, question: Question, guess: Reading) -> Boo
 }
 
 spec fn Session.nears_piece(self, guess: Reading, piece: Int) -> Bool {
-  @puzzle.first.parts.get(piece) is some(span)
+  @puzzle.first_reading.parts.get(piece) is some(span)
     and not @knows(span)
-    and near.comes_close(@puzzle, guess, @puzzle.first.at(span))
+    and near.comes_close(@puzzle, guess, @puzzle.first_reading.at(span))
 }
 
 spec fn Session.nears_word(self, guess: Reading, word: Int) -> Bool {
-  @puzzle.second.parts.get(word) is some(span)
+  @puzzle.phrase.parts.get(word) is some(span)
     and not @found[word]
-    and near.comes_close(@puzzle, guess, @puzzle.second.at(span))
+    and near.comes_close(@puzzle, guess, @puzzle.phrase.at(span))
 }
 
 spec fn Session.is_first_unsolved(self, piece: Int) -> Bool {
-  @puzzle.first.parts.get(piece) is some(span)
+  @puzzle.first_reading.parts.get(piece) is some(span)
     and not @knows(span)
-    and every earlier in 0..piece { @knows(@puzzle.first.parts[earlier]) }
+    and every earlier in 0..piece { @knows(@puzzle.first_reading.parts[earlier]) }
 }
 
 spec fn Session.is_first_unfound(self, word: Int) -> Bool {
@@ -168,7 +169,7 @@ spec fn Session.hides_two_words(self) -> Bool {
 }
 
 spec fn Session.has_every_piece(self) -> Bool {
-  every span in @puzzle.first.parts { @knows(span) }
+  every span in @puzzle.first_reading.parts { @knows(span) }
 }
 
 spec fn Session.has_every_word(self) -> Bool {
@@ -176,5 +177,5 @@ spec fn Session.has_every_word(self) -> Bool {
 }
 
 spec fn Session.is_its_answer(self, answer: Answer) -> Bool {
-  answer.phrase == @puzzle.phrase and @ending == answer.ending
+  answer.phrase == @puzzle.phrase_text and @ending == answer.ending
 }
