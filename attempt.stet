@@ -3,32 +3,25 @@
 
 import ./letters { Reading, Span }
 import ./locate
-import ./puzzle { PieceKind, Puzzle }
-
-// A piece, and where its letters are in the guess.
-data Placement { piece: Size, in_rebus: Span, in_guess: Span }
+import ./placing { Placement, has_print, place }
+import ./puzzle { Puzzle }
 
 // Whether the piece could stand `shift` letters later in the guess than it does in the rebus. Its
 // letters may be in several places, but if it was found as a word of its own, that's where it is.
-inline fn Placement.fits(self, guess: Reading, shift: Int) -> Bool {
-  start = @in_rebus.start + shift
-  if guess.is_whole(@in_guess) { return start == @in_guess.start }
-  0 <= start <= guess.letters.size and guess.letters[start..].starts_with(guess.at(@in_guess))
+inline fn fits(placement: Placement, guess: Reading, shift: Int) -> Bool {
+  start = placement.in_rebus.start + shift
+  if guess.is_whole(placement.in_words) { return start == placement.in_words.start }
+  0 <= start <= guess.letters.size
+    and guess.letters[start..].starts_with(guess.at(placement.in_words))
 }
 
 // Whether the piece belongs with this run of words, and isn't just in a word beside it. It has to
 // be at its true distance from either end, or within half the rebus of that if it's a whole word.
-fn Placement.goes_with(self, first_reading: Reading, guess: Reading, run: Span) -> Bool {
-  slack = if guess.is_whole(@in_guess) { first_reading.letters.size / 2 } else { 0 }
-  shift = @in_guess.start - @in_rebus.start
+fn goes_with(placement: Placement, first_reading: Reading, guess: Reading, run: Span) -> Bool {
+  slack = if guess.is_whole(placement.in_words) { first_reading.letters.size / 2 } else { 0 }
+  shift = placement.in_words.start - placement.in_rebus.start
   (shift - run.start).abs() <= slack
     or (shift + first_reading.letters.size - run.end).abs() <= slack
-}
-
-spec fn Placement.is_true_of(self, first_reading: Reading, guess: [Char]) -> Bool {
-  @piece < first_reading.parts.size
-    and @in_guess.end <= guess.size
-    and guess[@in_guess.start..@in_guess.end] == first_reading.at(first_reading.parts[@piece])
 }
 
 // Returns the pieces that stand in their places, or none of them if the guess has no attempt at the
@@ -95,12 +88,12 @@ fn widened(puzzle: Puzzle, guess: Reading, placed: [Placement], run: Span) -> Sp
 
   print = placed.filter(placement => {
     puzzle.kinds[placement.piece] is :printed
-      and placement.goes_with(puzzle.first_reading, guess, run)
+      and goes_with(placement, puzzle.first_reading, guess, run)
   })
 
   var wider = run
   for word in guess.parts {
-    if not print.any(placement => placement.in_guess.overlaps(word)) { continue }
+    if not print.any(placement => placement.in_words.overlaps(word)) { continue }
     wider = Span { start: min(wider.start, word.start), end: max(wider.end, word.end) }
   }
 
@@ -133,10 +126,10 @@ spec fn has_letters_of(first_reading: Reading, piece: Size, text: Reading) -> Bo
 // is tried, since `place` can't tell the S of "forse" from that of "salite".
 fn is_in_place(phrase: Reading, guess: Reading, placed: [Placement], index: Size) -> Bool {
   proved require index < placed.size,
-    every placement in placed { placement.in_guess.end <= guess.letters.size }
+    every placement in placed { placement.in_words.end <= guess.letters.size }
 
   piece = placed[index].in_rebus
-  letters = guess.at(placed[index].in_guess)
+  letters = guess.at(placed[index].in_words)
   (before, after) = (placed.get(index - 1), placed.get(index + 1))
   missing_from = before?.in_rebus.end else 0
   missing_to = after?.in_rebus.start else phrase.letters.size
@@ -144,9 +137,9 @@ fn is_in_place(phrase: Reading, guess: Reading, placed: [Placement], index: Size
   for start in 0..guess.letters.size {
     if not guess.letters[start..].starts_with(letters) { continue }
     shift = start - piece.start
-    fits_before = before.map(other => other.fits(guess, shift)) else guess.is_break(shift)
+    fits_before = before.map(other => fits(other, guess, shift)) else guess.is_break(shift)
     fits_after =
-      after.map(other => other.fits(guess, shift)) else guess.is_break(phrase.letters.size + shift)
+      after.map(other => fits(other, guess, shift)) else guess.is_break(phrase.letters.size + shift)
     fills_before =
       missing_from == piece.start or has_word_lengths(phrase, guess, missing_from, piece.end, shift)
     fills_after =
@@ -217,16 +210,8 @@ fn copies_print(puzzle: Puzzle, text: Reading) -> Bool {
 // An attempt has all the printed letters, and its pieces make up half of the whole guess and the
 // rebus, taken together. In anything else, a short piece would too often turn up by chance.
 fn is_attempt(puzzle: Puzzle, placed: [Placement], guess_size: Size) -> Bool {
-  shared_letters = placed.sum(placement => i128(placement.in_guess.size()))
+  shared_letters = placed.sum(placement => i128(placement.in_words.size()))
   has_print(puzzle, placed) and 4 * shared_letters >= guess_size + puzzle.first_reading.letters.size
-}
-
-fn has_print(puzzle: Puzzle, placed: [Placement]) -> Bool {
-  for piece, kind in puzzle.kinds {
-    if kind is :printed and not placed.any(placement => placement.piece == piece) { return false }
-  }
-
-  true
 }
 
 // Whether some printed piece is a word of its own here, but isn't in the phrase.
@@ -235,78 +220,7 @@ fn sets_print_apart(puzzle: Puzzle, words: Reading, placed: [Placement]) -> Bool
 
   placed.any(placement => {
     puzzle.kinds[placement.piece] is :printed
-      and words.is_whole(placement.in_guess)
+      and words.is_whole(placement.in_words)
       and not puzzle.phrase.is_whole(placement.in_rebus)
   })
-}
-
-// How good some placements are. Printed pieces count before all else, since an attempt needs them.
-data Score { printed: Int, worth: Int }
-
-Score is Ordered
-
-inline fn Score.plus(self, kind: PieceKind, worth: Int) -> Score {
-  Score { printed: @printed + if kind is :printed { 1 } else { 0 }, worth: @worth + worth }
-}
-
-// Finds whole pieces in the guess, in order and without overlap, so that they score the most.
-fn place(puzzle: Puzzle, guess: Reading) -> List<Placement> {
-  claim every placement in result { placement.is_true_of(puzzle.first_reading, guess.letters) }
-
-  first_reading = puzzle.first_reading
-  size = guess.letters.size
-
-  // best[piece][at] is the most that the pieces from `piece` on score in the letters from `at` on.
-  var best =
-    List.filled(first_reading.parts.size + 1, List.filled(size + 1, Score { printed: 0, worth: 0 }))
-  for piece, span in reverse first_reading.parts {
-    invariant is_bounded(best, size)
-
-    for at in reverse 0..size {
-      best[piece][at] = max(best[piece + 1][at], best[piece][at + 1])
-      if worth_at(first_reading, span, guess, at) is some(worth) {
-        score = best[piece + 1][at + span.size()].plus(puzzle.kinds[piece], worth)
-        best[piece][at] = max(best[piece][at], score)
-      }
-    }
-  }
-
-  var placed = List<Placement>(), piece = 0, at = 0
-  while piece < first_reading.parts.size and at < size {
-    span = first_reading.parts[piece]
-    end = at + span.size()
-    if worth_at(first_reading, span, guess, at) is some(worth)
-        and best[piece][at] == best[piece + 1][end].plus(puzzle.kinds[piece], worth) {
-      placed.push(Placement { piece, in_rebus: span, in_guess: Span { start: at, end } })
-      (piece, at) = (piece + 1, end)
-    } else if best[piece][at] == best[piece][at + 1] {
-      at += 1
-    } else {
-      piece += 1
-    }
-  }
-
-  placed
-}
-
-// No letter is worth more than 5, so the scores can't overflow.
-spec fn is_bounded(best: [List<Score>], letters: Int) -> Bool {
-  every row in best {
-    every at, score in row {
-      score.printed <= letters - at and score.worth <= 5 * (letters - at)
-    }
-  }
-}
-
-// Scores a piece at one position in the guess, or returns none if its letters aren't there. It's
-// worth more as a word of its own, and a little more at its true distance from either end. Those
-// settle where a repeated letter belongs.
-fn worth_at(first_reading: Reading, piece: Span, guess: Reading, at: Size) -> Int? {
-  require piece.end <= first_reading.letters.size, at <= guess.letters.size
-
-  if not guess.letters[at..].starts_with(first_reading.at(piece)) { return none }
-  is_in_step =
-    at == piece.start or guess.letters.size - at == first_reading.letters.size - piece.start
-  is_whole = guess.is_whole(Span { start: at, end: at + piece.size() })
-  2 * piece.size() + (if is_whole { 2 } else { 0 }) + (if is_in_step { 1 } else { 0 })
 }
