@@ -3,17 +3,9 @@
 
 import ./letters { Reading, Span }
 import ./locate
-import ./placing { Placement, has_print, place }
+import ./placing { PlacedWords, Placement, has_letters_of, has_print, place }
 import ./puzzle { Puzzle }
-
-// Whether the piece could stand `shift` letters later in the guess than it does in the rebus. Its
-// letters may be in several places, but if it was found as a word of its own, that's where it is.
-inline fn fits(placement: Placement, guess: Reading, shift: Int) -> Bool {
-  start = placement.in_rebus.start + shift
-  if guess.is_whole(placement.in_words) { return start == placement.in_words.start }
-  0 <= start <= guess.letters.size
-    and guess.letters[start..].starts_with(guess.at(placement.in_words))
-}
+import ./standing { standing_pieces }
 
 // Whether the piece belongs with this run of words, and isn't just in a word beside it. It has to
 // be at its true distance from either end, or within half the rebus of that if it's a whole word.
@@ -52,9 +44,9 @@ fn judge(puzzle: Puzzle, guess: Reading, run: Span) -> List<Size> {
 
   words = guess.excerpt(run)
   if is_first_reading(puzzle, words) { return [] }
-  placed = place(puzzle, words)
-  if not is_attempt(puzzle, placed, guess.letters.size) { return [] }
-  standing(puzzle, words, placed)
+  placed = PlacedWords.new(puzzle, words)
+  if not is_attempt(puzzle, placed.placements, guess.letters.size) { return [] }
+  standing_pieces(puzzle, placed)
 }
 
 // Judges a guess that doesn't show which of its words are the attempt. Only those that come closest
@@ -69,7 +61,7 @@ fn judge_closest(puzzle: Puzzle, guess: Reading) -> List<Size> {
   run = locate.closest_words(puzzle.first_reading.letters, guess)
   words = guess.excerpt(run)
   in_words = if run.size() == guess.letters.size { copy in_guess } else { place(puzzle, words) }
-  in_place = standing(puzzle, words, in_words)
+  in_place = standing_pieces(puzzle, PlacedWords { words, placements: in_words })
   if has_print(puzzle, in_words) and not sets_print_apart(puzzle, words, in_words) {
     return if is_attempt(puzzle, in_words, guess.letters.size) { in_place } else { [] }
   }
@@ -98,66 +90,6 @@ fn widened(puzzle: Puzzle, guess: Reading, placed: [Placement], run: Span) -> Sp
   }
 
   wider
-}
-
-// Returns those of the placed pieces that stand in their places.
-fn standing(puzzle: Puzzle, words: Reading, placed: [Placement]) -> List<Size> {
-  proved require every placement in placed {
-    placement.is_true_of(puzzle.first_reading, words.letters)
-  }
-
-  claim every piece in result { has_letters_of(puzzle.first_reading, piece, words) }
-
-  var in_place = List<Size>()
-  for index, placement in placed {
-    if is_in_place(puzzle.phrase, words, placed, index) { in_place.push(placement.piece) }
-  }
-
-  in_place
-}
-
-spec fn has_letters_of(first_reading: Reading, piece: Size, text: Reading) -> Bool {
-  piece < first_reading.parts.size
-    and text.has_in_a_row(first_reading.at(first_reading.parts[piece]))
-}
-
-// Letters that are joined to a piece have to be just enough for its missing neighbors. Otherwise
-// the solver may mean a longer word, such as "pesca" for "esca". Every place that has its letters
-// is tried, since `place` can't tell the S of "forse" from that of "salite".
-fn is_in_place(phrase: Reading, guess: Reading, placed: [Placement], index: Size) -> Bool {
-  proved require index < placed.size,
-    every placement in placed { placement.in_words.end <= guess.letters.size }
-
-  piece = placed[index].in_rebus
-  letters = guess.at(placed[index].in_words)
-  (before, after) = (placed.get(index - 1), placed.get(index + 1))
-  missing_from = before?.in_rebus.end else 0
-  missing_to = after?.in_rebus.start else phrase.letters.size
-
-  for start in 0..guess.letters.size {
-    if not guess.letters[start..].starts_with(letters) { continue }
-    shift = start - piece.start
-    fits_before = before.map(other => fits(other, guess, shift)) else guess.is_break(shift)
-    fits_after =
-      after.map(other => fits(other, guess, shift)) else guess.is_break(phrase.letters.size + shift)
-    fills_before =
-      missing_from == piece.start or has_word_lengths(phrase, guess, missing_from, piece.end, shift)
-    fills_after =
-      missing_to == piece.end or has_word_lengths(phrase, guess, piece.start, missing_to, shift)
-    starts_cleanly = (fits_before and fills_before) or guess.is_break(start)
-    ends_cleanly = (fits_after and fills_after) or guess.is_break(start + letters.size)
-    if starts_cleanly and ends_cleanly { return true }
-  }
-
-  false
-}
-
-// Whether the guess has the phrase's word lengths, at least from one of its letters to another. For
-// "PER pesca re", "per pestare" does, but "mela" and "tre" only have the right length together.
-fn has_word_lengths(phrase: Reading, guess: Reading, from: Size, to: Size, shift: Int) -> Bool {
-  require shift <= guess.letters.size
-
-  guess.is_divided_like(phrase, from, to, shift) or guess.parts == phrase.parts
 }
 
 // A solver who writes out the first reading is naming pictures, so "tavola" isn't "ola". That can

@@ -13,6 +13,23 @@ pub spec fn Placement.is_true_of(self, first_reading: Reading, typed: [Char]) ->
     and typed[@in_words.start..@in_words.end] == first_reading.at(first_reading.parts[@piece])
 }
 
+// Some words in a row from a guess, and the pieces that were found in them, in order.
+pub data PlacedWords { words: Reading, placements: List<Placement> }
+
+pub fn PlacedWords.new(puzzle: Puzzle, take words: Reading) -> PlacedWords {
+  placements = place(puzzle, words)
+  PlacedWords { words, placements }
+}
+
+pub spec fn PlacedWords.is_true_of(self, first_reading: Reading) -> Bool {
+  every placement in @placements { placement.is_true_of(first_reading, @words.letters) }
+}
+
+pub spec fn has_letters_of(first_reading: Reading, piece: Size, text: Reading) -> Bool {
+  piece < first_reading.parts.size
+    and text.has_in_a_row(first_reading.at(first_reading.parts[piece]))
+}
+
 // Whether every printed piece was found.
 pub fn has_print(puzzle: Puzzle, placements: [Placement]) -> Bool {
   for piece, kind in puzzle.kinds {
