@@ -25,6 +25,13 @@ pub spec fn PlacedWords.is_true_of(self, first_reading: Reading) -> Bool {
   every placement in @placements { placement.is_true_of(first_reading, @words.letters) }
 }
 
+// Whether the placements are true, and the guess has every row of letters that these words have.
+pub spec fn PlacedWords.is_from(self, puzzle: Puzzle, guess: Reading) -> Bool {
+  @is_true_of(puzzle.first_reading) and every wanted: [Char] {
+    if @words.has_in_a_row(wanted) { guess.has_in_a_row(wanted) }
+  }
+}
+
 pub spec fn has_letters_of(first_reading: Reading, piece: Size, text: Reading) -> Bool {
   piece < first_reading.parts.size
     and text.has_in_a_row(first_reading.at(first_reading.parts[piece]))

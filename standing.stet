@@ -81,9 +81,9 @@ inline fn Side.has_right_length(self, words: Reading, shift: Int) -> Bool {
 fn Side.is_divided_rightly(self, phrase: Reading, words: Reading, piece: Span, shift: Int) -> Bool {
   require shift <= words.letters.size
 
-  if @limit == @edge { return true }
-  words.is_divided_like(phrase, min(@limit, piece.start), max(@limit, piece.end), shift)
-    or has_same_word_lengths(words, phrase)
+  if @limit == @edge { return true }  // No piece is missing.
+  has_same_word_lengths(words, phrase)
+    or words.is_divided_like(phrase, min(@limit, piece.start), max(@limit, piece.end), shift)
 }
 
 // Such words are divided rightly wherever a piece stands in them, though measuring from the piece
