@@ -59,7 +59,7 @@ An attempt is told from the words beside it by having the phrase's word lengths.
 - A misplaced space can cost a picture that's inside a wrong word, as "sal ite le scale" loses *ali*. But wrong words that happen to have the phrase's own lengths are an attempt.
 
 ## What's proved
-These hold for every rebus and every series of calls that return. They start from the letters and words that a text is read as, and end at the reply that's handed to C. The claims are beside the code, and terms.stet defines the words that a session's claims use.
+These hold for every rebus and every series of calls that return. They start from the letters and words that a text is read as, and end at the reply that's handed to C. The claims are beside the code, and session/terms.stet defines the words that a session's claims use.
 
 **The rebus**
 - If any of its texts isn't UTF-8, it's refused for the first of them, before any other fault.

@@ -2,14 +2,8 @@
 
 import ./attempt
 import ./letters { Reading, Span }
+import ./positions { is_rising }
 import ./puzzle { Puzzle }
-
-// Whether these positions are in order, with no repeats.
-pub spec fn is_rising(positions: [Size]) -> Bool {
-  every later, position in positions {
-    every earlier in 0..later { positions[earlier] < position }
-  }
-}
 
 // Returns the pictured pieces that a guess has right, in order.
 pub fn right_pieces(puzzle: Puzzle, guess: Reading) -> List<Size> {

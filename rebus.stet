@@ -3,13 +3,14 @@
 // A reply names pieces and words by their positions, counted from 0, and the server puts it into
 // words.
 
-part terms
+part session/terms
 
 must only panic explicitly
 
 import ./align
 import ./letters { Reading, Span, wording_of }
 import ./near
+import ./positions { is_rising }
 import ./puzzle { Hint, Puzzle, Subject }
 
 // What to ask the solver.
@@ -146,7 +147,7 @@ export fn Session.new(puzzle: Puzzle) -> Session {
 
   var known = List.filled(puzzle.first_reading.letters.size, false)
   for index, piece in puzzle.first_reading.parts {
-    if puzzle.kinds[index] is :printed { learn(edit known, piece) }
+    if puzzle.kinds[index] is :printed { mark(edit known, piece) }
   }
 
   found = List.filled(puzzle.phrase.parts.size, false)
@@ -258,8 +259,8 @@ export fn Session.guess(edit self, typed: [u8]) -> Reply fails BadGuess {
   var pieces = align.right_pieces(@puzzle, guess)
   words = align.right_words(@puzzle, guess, @found, @helped)
   @guesses = proof_only(@guesses + [guess])
-  learn_parts(edit @known, @puzzle.first_reading, pieces)
-  learn_parts(edit @known, @puzzle.phrase, words)
+  mark_parts(edit @known, @puzzle.first_reading, pieces)
+  mark_parts(edit @known, @puzzle.phrase, words)
   for word in words { @found[word] = true }
   prove is_earned(@known, @puzzle, @guesses)
   if guess.is_same_as(@puzzle.phrase) {
@@ -389,7 +390,7 @@ export fn Session.give_up(edit self) -> Reply {
 
 // Returns the pictured pieces that the solver doesn't have yet, in order.
 export fn Session.unsolved(self) -> List<Size> {
-  claim align.is_rising(result)
+  claim is_rising(result)
   claim every piece in result { piece < @puzzle.first_reading.parts.size }
   claim every piece, span in @puzzle.first_reading.parts { result.has(piece) == not @knows(span) }
 
@@ -411,7 +412,7 @@ export fn Session.unsolved(self) -> List<Size> {
 
 // Returns the words of the phrase that no guess has confirmed yet, in order.
 export fn Session.unfound(self) -> List<Size> {
-  claim align.is_rising(result)
+  claim is_rising(result)
   claim every word in result { word < @puzzle.phrase.parts.size }
   claim every word in 0..@puzzle.phrase.parts.size { result.has(word) == not @found[word] }
 
@@ -430,9 +431,9 @@ export fn Session.unfound(self) -> List<Size> {
 
 // Adds those of the candidates that are now solved, and keeps the pieces in order.
 fn Session.add_solved(self, edit pieces: List<Size>, candidates: [Size]) {
-  proved require align.is_rising(pieces),
+  proved require is_rising(pieces),
     every piece in candidates { piece < @puzzle.first_reading.parts.size }
-  claim align.is_rising(pieces)
+  claim is_rising(pieces)
   claim every piece: Size {
     pieces.has(piece)
       == ((old pieces).has(piece)
@@ -467,7 +468,7 @@ fn pictures_within(puzzle: Puzzle, words: [Size]) -> List<Size> {
   }
 
   var covered = List.filled(puzzle.phrase.letters.size, false), pictures = List<Size>()
-  learn_parts(edit covered, puzzle.phrase, words)
+  mark_parts(edit covered, puzzle.phrase, words)
   for piece, span in puzzle.first_reading.parts {
     if puzzle.kinds[piece] is :printed { continue }
     if covered[span.start..span.end].all(is_covered => is_covered) { pictures.push(piece) }
@@ -476,28 +477,29 @@ fn pictures_within(puzzle: Puzzle, words: [Size]) -> List<Size> {
   pictures
 }
 
-fn learn_parts(edit known: [Bool], reading: Reading, parts: [Size]) {
-  proved require known.size == reading.letters.size,
+// Marks each letter that's in one of these parts of the reading.
+fn mark_parts(edit marks: [Bool], reading: Reading, parts: [Size]) {
+  proved require marks.size == reading.letters.size,
     every part in parts { part < reading.parts.size }
-  claim keeps(old known, known)
+  claim keeps(old marks, marks)
   claim every part in parts {
-    every at in reading.parts[part].start..reading.parts[part].end { known[at] }
+    every at in reading.parts[part].start..reading.parts[part].end { marks[at] }
   }
 
-  claim every at in 0..known.size {
-    if known[at] and not (old known)[at] { is_in_parts(at, reading, parts) }
+  claim every at in 0..marks.size {
+    if marks[at] and not (old marks)[at] { is_in_parts(at, reading, parts) }
   }
 
-  for part in parts { learn(edit known, reading.parts[part]) }
+  for part in parts { mark(edit marks, reading.parts[part]) }
 }
 
-fn learn(edit known: [Bool], span: Span) {
-  require span.end <= known.size
-  claim every at in 0..known.size {
-    known[at] == ((old known)[at] or span.start <= at < span.end)
+fn mark(edit marks: [Bool], span: Span) {
+  require span.end <= marks.size
+  claim every at in 0..marks.size {
+    marks[at] == ((old marks)[at] or span.start <= at < span.end)
   }
 
-  for at in span.start..span.end { known[at] = true }
+  for at in span.start..span.end { marks[at] = true }
 }
 
 fn Session.is_solved(self, piece: Int) -> Bool {
@@ -524,7 +526,7 @@ fn Session.smallest_useful_hint(self) -> Size? {
 
   var useful = List<Size>()
   for index, hint in @puzzle.hints {
-    invariant align.is_rising(useful)
+    invariant is_rising(useful)
     invariant every listed in useful { listed < index and @could_help(listed) }
     invariant every seen in 0..index {
       if @could_help(seen) { useful.has(seen) }

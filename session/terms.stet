@@ -2,6 +2,8 @@
 
 part of rebus
 
+import ../positions
+
 spec fn keeps(before: [Bool], after: [Bool]) -> Bool {
   before.size == after.size and every at in 0..before.size { after[at] or not before[at] }
 }
@@ -103,7 +105,7 @@ spec fn Session.is_true_confirmation(self, right: Confirmation, guess: Reading) 
       and @knows(span)
   }
 
-  are_solved and are_written and align.is_rising(right.pieces) and align.is_rising(right.words)
+  are_solved and are_written and is_rising(right.pieces) and is_rising(right.words)
 }
 
 spec fn question_in(reply: Reply) -> Question? {
