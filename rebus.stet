@@ -2,8 +2,12 @@
 //
 // A reply names pieces and words by their positions, counted from 0, and the server puts it into
 // words.
+//
+// This file has the replies, a session's state, and the calls that a server makes on it. Their
+// helpers are in session/, and so are the terms that their claims use. The calls that check a rebus
+// are in puzzle.stet.
 
-part session/terms
+part session/credit, session/hints, session/questions, session/shown_words, session/terms
 
 must only panic explicitly
 
@@ -12,6 +16,8 @@ import ./letters { Reading, Span, wording_of }
 import ./near
 import ./positions { is_rising }
 import ./puzzle { Hint, Puzzle, Subject }
+
+// ---- Replies ----
 
 // What to ask the solver.
 pub type Question =
@@ -60,6 +66,8 @@ pub type Reply =
 
 // Why a guess can't be read. The session is left as it was.
 pub type BadGuess = not_utf8
+
+// ---- A session, and what always holds of it ----
 
 // One solver's progress on one rebus.
 pub type Session {
@@ -132,6 +140,8 @@ pub type Session {
   claim every method except [show_word] { @shown == old @shown }
   // **No spoiler.** Only a guess or giving up ends a session.
   claim every method except [guess, give_up] { @ending == old @ending }
+
+// ---- The calls that a server makes ----
 
 // Starts a session. It has its own copy of the puzzle, so either may be freed first.
 export fn Session.new(puzzle: Puzzle) -> Session {
@@ -427,205 +437,6 @@ export fn Session.unfound(self) -> List<Size> {
   }
 
   words
-}
-
-// Adds those of the candidates that are now solved, and keeps the pieces in order.
-fn Session.add_solved(self, edit pieces: List<Size>, candidates: [Size]) {
-  proved require is_rising(pieces),
-    every piece in candidates { piece < @puzzle.first_reading.parts.size }
-  claim is_rising(pieces)
-  claim every piece: Size {
-    pieces.has(piece)
-      == ((old pieces).has(piece)
-        or (candidates.has(piece) and @knows(@puzzle.first_reading.parts[piece])))
-  }
-
-  for done, piece in candidates {
-    invariant every later, listed in pieces {
-      every earlier in 0..later { pieces[earlier] != listed }
-    }
-
-    invariant every other: Size {
-      pieces.has(other)
-        == ((old pieces).has(other)
-          or (candidates[..done].has(other) and @knows(@puzzle.first_reading.parts[other])))
-    }
-
-    if @is_solved(piece) { pieces.push_unique(piece) }
-  }
-
-  pieces.sort()
-}
-
-// Returns the pictured pieces whose letters are all in these words of the phrase.
-fn pictures_within(puzzle: Puzzle, words: [Size]) -> List<Size> {
-  proved require every word in words { word < puzzle.phrase.parts.size }
-  claim every piece in result { piece < puzzle.first_reading.parts.size }
-  claim every piece, span in puzzle.first_reading.parts {
-    result.has(piece)
-      == (puzzle.kinds[piece] is :pictured
-        and every at in span.start..span.end { is_in_parts(at, puzzle.phrase, words) })
-  }
-
-  var covered = List.filled(puzzle.phrase.letters.size, false), pictures = List<Size>()
-  mark_parts(edit covered, puzzle.phrase, words)
-  for piece, span in puzzle.first_reading.parts {
-    if puzzle.kinds[piece] is :printed { continue }
-    if covered[span.start..span.end].all(is_covered => is_covered) { pictures.push(piece) }
-  }
-
-  pictures
-}
-
-// Marks each letter that's in one of these parts of the reading.
-fn mark_parts(edit marks: [Bool], reading: Reading, parts: [Size]) {
-  proved require marks.size == reading.letters.size,
-    every part in parts { part < reading.parts.size }
-  claim keeps(old marks, marks)
-  claim every part in parts {
-    every at in reading.parts[part].start..reading.parts[part].end { marks[at] }
-  }
-
-  claim every at in 0..marks.size {
-    if marks[at] and not (old marks)[at] { is_in_parts(at, reading, parts) }
-  }
-
-  for part in parts { mark(edit marks, reading.parts[part]) }
-}
-
-fn mark(edit marks: [Bool], span: Span) {
-  require span.end <= marks.size
-  claim every at in 0..marks.size {
-    marks[at] == ((old marks)[at] or span.start <= at < span.end)
-  }
-
-  for at in span.start..span.end { marks[at] = true }
-}
-
-fn Session.is_solved(self, piece: Int) -> Bool {
-  require 0 <= piece < @puzzle.first_reading.parts.size
-  claim result == @knows(@puzzle.first_reading.parts[piece])
-
-  @unknown_letters(@puzzle.first_reading.parts[piece]) == 0
-}
-
-fn Session.unknown_letters(self, span: Span) -> Int {
-  require span.end <= @known.size
-
-  @known[span.start..span.end].count(is_known => not is_known)
-}
-
-fn Session.smallest_useful_hint(self) -> Size? {
-  claim if result is some(chosen) { chosen < @given.size and @could_help(chosen) }
-  claim if result is some(chosen) { @wins_every_tie(chosen) }
-  claim every index in 0..@given.size {
-    if @could_help(index) {
-      result is some(chosen) and @puzzle.hints[chosen].strength <= @puzzle.hints[index].strength
-    }
-  }
-
-  var useful = List<Size>()
-  for index, hint in @puzzle.hints {
-    invariant is_rising(useful)
-    invariant every listed in useful { listed < index and @could_help(listed) }
-    invariant every seen in 0..index {
-      if @could_help(seen) { useful.has(seen) }
-    }
-
-    is_settled = match hint.about {
-      :piece(piece) => @is_solved(piece)
-      :word(word) => @found[word]
-    }
-
-    if not is_settled and not @was_given(index) { useful.push(index) }
-  }
-
-  useful.min_by(index => @rank(index))
-}
-
-// An author may list a hint twice, so this goes by what it says and not by its position.
-fn Session.was_given(self, hint: Size) -> Bool {
-  require hint < @puzzle.hints.size
-  claim result == not @is_new(@puzzle.hints[hint])
-
-  (about, wording) = (@puzzle.hints[hint].about, @puzzle.wordings[hint][..])
-  for index, other in @puzzle.hints {
-    if @given[index] and other.about == about and @puzzle.wordings[index] == wording { return true }
-  }
-
-  false
-}
-
-// Lower comes first. Between hints that are as gentle, it's a picture's before a word's, then the
-// one for what the solver nearly had, and then the one with the fewest letters to give away.
-fn Session.rank(self, index: Size) -> (Int, Bool, Bool, Int) {
-  require index < @puzzle.hints.size
-
-  hint = @puzzle.hints[index]
-  (span, was_near) = match hint.about {
-    :piece(piece) =>
-      (@puzzle.first_reading.parts[piece], @last_near_piece is some(last) and last == piece)
-    :word(word) => (@puzzle.phrase.parts[word], @last_near_word is some(last) and last == word)
-  }
-
-  (hint.strength, hint.about is :word(_), not was_near, @unknown_letters(span))
-}
-
-// Returns the first word that's neither found nor shown, if another would be left after it.
-fn Session.word_to_show(self) -> Size? {
-  claim if result is some(chosen) {
-    @is_first_hidden(chosen) and any later in chosen + 1..@found.size { @is_hidden(later) }
-  }
-
-  claim if result is none { not @hides_two_words() }
-
-  var first: Size? = none
-  for word, is_found in @found {
-    invariant if first is some(chosen) { chosen < word and @is_hidden(chosen) }
-    invariant every seen in 0..word {
-      if @is_hidden(seen) { first is some(chosen) and chosen == seen }
-    }
-
-    if is_found or @shown[word] { continue }
-    if first is not none { return first }
-    first = word
-  }
-
-  none
-}
-
-fn Session.next_question(self, guess: Reading) -> Question {
-  claim @is_worth_asking(result, guess)
-
-  if @nearly_solved(guess) is some(piece) { return :almost_piece(piece) }
-  if @nearly_found(guess) is some(word) { return :almost_word(word) }
-  if @unsolved().first() is some(piece) { return :what_is(piece) }
-  if @unfound().first() is some(word) { return :regroup(word) }
-  :write_phrase
-}
-
-fn Session.question_without_hints(self) -> Question {
-  if @unsolved().first() is some(piece) { return :out_of_hints(piece) }
-  if @unfound().first() is some(word) { return :out_of_word_hints(word) }
-  :write_phrase
-}
-
-// Returns the first unsolved piece that the guess is close to.
-fn Session.nearly_solved(self, guess: Reading) -> Size? {
-  @puzzle.first_reading.parts.find_where(span => {
-    @unknown_letters(span) > 0 and near.comes_close(@puzzle, guess, @puzzle.first_reading.at(span))
-  })
-}
-
-// Returns the first unfound word that the guess is close to, even if all its letters are known.
-fn Session.nearly_found(self, guess: Reading) -> Size? {
-  for word, span in @puzzle.phrase.parts {
-    if not @found[word] and near.comes_close(@puzzle, guess, @puzzle.phrase.at(span)) {
-      return word
-    }
-  }
-
-  none
 }
 
 fn Session.answer(self, ending: Ending) -> Reply {
