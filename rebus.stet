@@ -157,7 +157,7 @@ export fn Session.new(puzzle: Puzzle) -> Session {
 
   var known = List.filled(puzzle.first_reading.letters.size, false)
   for index, piece in puzzle.first_reading.parts {
-    if puzzle.kinds[index] is :printed { mark(edit known, piece) }
+    if puzzle.kinds[index] is :printed { mark_span(edit known, piece) }
   }
 
   found = List.filled(puzzle.phrase.parts.size, false)
@@ -170,6 +170,13 @@ export fn Session.new(puzzle: Puzzle) -> Session {
 // It takes bytes, since a Str that wasn't UTF-8 would stop the call and cost the server its
 // session.
 export fn Session.guess(edit self, typed: [u8]) -> Reply fails BadGuess {
+  // No claim below speaks of `written` unless the guess is UTF-8.
+  spec written = Reading.of_words(typed.utf8() else "")
+  spec is_judged = old @ending is none and typed.utf8() is not none
+  spec is_the_phrase = identical(written, Reading.of_words(old @puzzle.phrase_text))
+  claim fails == (old @ending is none and typed.utf8() is none)
+  claim if fails or old @ending is not none { identical(self, old self) }
+
   // **No spoiler.** The reply is the answer exactly when the session is over, and a guess ends it
   // exactly when it has the phrase's letters, divided into the phrase's words.
   claim if succeeds {
@@ -177,90 +184,26 @@ export fn Session.guess(edit self, typed: [u8]) -> Reply fails BadGuess {
   }
 
   claim if succeeds and result is :answer(answer) { @is_its_answer(answer) }
-
-  claim if old @ending is none and typed.utf8() is some(text) {
-    is_the_phrase = identical(Reading.of_words(text), Reading.of_words(@puzzle.phrase_text))
+  claim if is_judged {
     @ending == if is_the_phrase { some(:found) } else { none }
   }
 
-  // **Fair credit.** A piece is solved by its word, wherever that stands in the guess, and even if
-  // it's written as several words.
-  claim if old @ending is none and typed.utf8() is some(text) {
-    every piece, span in @puzzle.first_reading.parts {
-      if @puzzle.kinds[piece] is :pictured
-          and Reading.of_words(text).spells(@puzzle.first_reading.at(span)) {
-        @knows(span)
-      }
-    }
-  }
-
-  // What earns credit is this guess, as it was typed.
-  claim if old @ending is none and typed.utf8() is some(text) {
-    identical(@guesses, old @guesses + [Reading.of_words(text)])
-  }
-
-  // A confirmation names solved pictures and written words, each once and in order.
-  claim if succeeds and result is :confirmation(right) and typed.utf8() is some(text) {
-    @is_true_confirmation(right, Reading.of_words(text))
-  }
-
-  // It names each piece that the guess solved, and just the words of the phrase that it has.
-  claim if succeeds and @ending is none {
-    every piece, span in @puzzle.first_reading.parts {
-      if @knows(span) and not (old self).knows(span) {
-        result is :confirmation(right) and right.pieces.has(piece)
-      }
-    }
-  }
-
-  claim if succeeds and @ending is none and typed.utf8() is some(text) {
-    every word in 0..@puzzle.phrase.parts.size {
-      (result is :confirmation(right) and right.words.has(word))
-        == align.has_word(@puzzle, Reading.of_words(text), old @found, old @helped, word)
-    }
-  }
-
-  // **Fair credit.** Those words are found from now on, and it finds no others.
-  claim if succeeds and @ending is none {
-    every word in 0..@found.size {
-      @found[word]
-        == ((old @found)[word] or (result is :confirmation(right) and right.words.has(word)))
-    }
-  }
-
-  // It names each picture that those words cover, even if that was solved before.
-  claim if succeeds and result is :confirmation(right) {
-    every piece, span in @puzzle.first_reading.parts {
-      if @puzzle.kinds[piece] is :pictured
-          and every at in span.start..span.end { is_in_parts(at, @puzzle.phrase, right.words) } {
-        right.pieces.has(piece)
-      }
-    }
-  }
-
-  // **Fair credit.** A letter only becomes known if the reply confirms its piece or its word.
-  claim if succeeds and @ending is none {
-    every at in 0..@known.size {
-      if @known[at] and not (old @known)[at] {
-        result is :confirmation(right)
-          and (is_in_parts(at, @puzzle.first_reading, right.pieces)
-            or is_in_parts(at, @puzzle.phrase, right.words))
-      }
-    }
-  }
+  // **Fair credit.** What earns credit is this guess, as it was typed, and the reply names it all.
+  claim if is_judged { identical(@guesses, old @guesses + [written]) }
+  claim if is_judged { @knows_pictures_spelled_by(written) }
+  claim if succeeds and @ending is none { @confirms_each_new_piece(result, old self) }
+  claim if succeeds and @ending is none { @confirms_each_new_letter(result, old self) }
+  claim if succeeds and @ending is none { @confirms_just_the_words_of(written, result, old self) }
+  claim if succeeds and @ending is none { @finds_just_the_confirmed_words(result, old self) }
+  claim if succeeds and result is :confirmation(right) { @is_true_confirmation(right, written) }
+  claim if succeeds and result is :confirmation(right) { @names_each_covered_picture(right) }
 
   // Its question is about something that's still hidden, and the latest near miss is remembered.
-  claim if succeeds and @ending is none and typed.utf8() is some(text) {
+  claim if succeeds and @ending is none {
     question_in(result) is some(question)
-      and @is_worth_asking(question, Reading.of_words(text))
-      and @last_near_piece
-        == if question is :almost_piece(piece) { some(piece) } else { old @last_near_piece }
-      and @last_near_word
-        == if question is :almost_word(word) { some(word) } else { old @last_near_word }
+      and @is_worth_asking(question, written)
+      and @remembers_near_miss(question, old self)
   }
-
-  claim fails == (old @ending is none and typed.utf8() is none)
-  claim if fails or old @ending is not none { identical(self, old self) }
 
   if @ending is some(ending) { return @answer(ending) }
   guess = Reading.of_words(typed.utf8() else fail :not_utf8)
@@ -271,7 +214,7 @@ export fn Session.guess(edit self, typed: [u8]) -> Reply fails BadGuess {
   @guesses = proof_only(@guesses + [guess])
   mark_parts(edit @known, @puzzle.first_reading, pieces)
   mark_parts(edit @known, @puzzle.phrase, words)
-  for word in words { @found[word] = true }
+  mark_each(edit @found, words)
   prove is_earned(@known, @puzzle, @guesses)
   if guess.is_same_as(@puzzle.phrase) {
     @found = List.filled(@found.size, true)

@@ -76,14 +76,21 @@ fn mark_parts(edit marks: [Bool], reading: Reading, parts: [Size]) {
     if marks[at] and not (old marks)[at] { is_in_parts(at, reading, parts) }
   }
 
-  for part in parts { mark(edit marks, reading.parts[part]) }
+  for part in parts { mark_span(edit marks, reading.parts[part]) }
 }
 
-fn mark(edit marks: [Bool], span: Span) {
+fn mark_span(edit marks: [Bool], span: Span) {
   require span.end <= marks.size
   claim every at in 0..marks.size {
     marks[at] == ((old marks)[at] or span.start <= at < span.end)
   }
 
   for at in span.start..span.end { marks[at] = true }
+}
+
+fn mark_each(edit marks: [Bool], positions: [Size]) {
+  proved require every at in positions { at < marks.size }
+  claim every at in 0..marks.size { marks[at] == ((old marks)[at] or positions.has(at)) }
+
+  for at in positions { marks[at] = true }
 }
