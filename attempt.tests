@@ -17,58 +17,44 @@ test "a solver who writes a word for each piece has none that's inside a word" (
   expect in_place.all(piece => whole_words.has(pieces[piece].lower_ascii()))
 }
 
-type Fate = printed | guessed_right | guessed_wrong
-
-// A word beside an attempt, which happens to have one of its pieces at its start or its end.
-data Stray { piece: u8, starts_with_it: Bool }
-
-fn strays_of(strays: [Stray], pieces: [Text]) -> Text {
-  words = strays.first_items(3).map(stray => {
-    piece = pieces[Int(stray.piece) % pieces.size]
-    if stray.starts_with_it { Text("{piece}x") } else { Text("x{piece}") }
-  })
-
-  words.join(" ")
-}
-
-test "an attempt has every picture that it got right, whatever words are around it" (
-  fates: [Fate; 6],
-  before: List<Stray>,
-  after: List<Stray>,
-) {
-  if not fates.has(:guessed_right) { return }
-
-  // No two pieces share a letter, and the attempt is one word.
-  var pieces = List<Text>(), kept = List<Text>(), right = List<Size>(), attempt = ""
-  for index, fate in fates {
-    piece = "abcdefghilmn"[2 * index..2 * index + 2]
-    pieces.push(if fate is :printed { piece.upper_ascii() } else { Text(piece) })
-    attempt.add(if fate is :guessed_wrong { "zz" } else { piece })
-    if fate is not :guessed_wrong { kept.push(piece) }
-    if fate is :guessed_right { right.push(index) }
-  }
-
-  guess = Reading.of_words("{strays_of(before, kept)} {attempt} {strays_of(after, kept)}")
-  pictures = pieces_in_place(puzzle_of(pieces), guess).filter(piece => fates[piece] is not :printed)
-  is_half_right = 4 * kept.join("").size >= guess.letters.size + attempt.size
-  expect pictures == if is_half_right { right } else { [] }
-}
+// ---- Random attempts, among words that are made from the rebus's pieces ----
 
 // No two pieces share a letter.
 const pairs: List<Text> = ["ab", "cd", "ef", "gh", "il", "mn"]
 
 type Pair = Int where 0 <= it < 6
-type Cut = Int where 1 <= it < 12
 
-// A rebus of those pieces, whose phrase is two words, and the pieces that a solver gets wrong.
-data Trial { printed: List<Pair>, cut: Cut, wrong: [Pair; 2] }
+// It never has all six, so a rebus is left with a picture.
+type SomePairs = List<Pair> where it.size < 6
 
-fn Trial.is_printed(self, piece: Int) -> Bool { @printed.first_items(3).any(one => one == piece) }
+// The phrase has a space after this many letters, so with 0 it's one word.
+type Cut = Int where 0 <= it < 12
+
+// A rebus of those pieces, and the pieces that a solver gets wrong.
+data Trial { printed: SomePairs, cut: Cut, wrong: SomePairs }
+
+fn Trial.is_printed(self, piece: Int) -> Bool { @printed.any(one => one == piece) }
 fn Trial.is_right(self, piece: Int) -> Bool { @wrong.all(one => one != piece) }
 fn Trial.divided(self, letters: Str) -> Text { "{letters[..@cut]} {letters[@cut..]}" }
 
+// Makes most of the attempt right, and at least half of the pieces pictures.
+fn Trial.mostly_right(self) -> Trial {
+  Trial { ..self, printed: @printed.first_items(3), wrong: @wrong.first_items(2) }
+}
+
 fn Trial.attempt(self) -> Text {
   @divided(List.filled_by(6, piece => if @is_right(piece) { pairs[piece] } else { "zz" }).join(""))
+}
+
+fn Trial.right_pieces(self) -> List<Size> {
+  List.filled_by(6, piece => Size(piece)).filter(piece => @is_right(piece))
+}
+
+// Returns what the rules give a guess that has the attempt among its words.
+fn Trial.pictures_due(self, guess: Str) -> List<Size> {
+  is_half_right = 4 * 2 * @right_pieces().size >= guess.replace(" ", "").size + 12
+  has_all_print = @wrong.all(piece => not @is_printed(piece))
+  @right_pieces().filter(piece => is_half_right and has_all_print and not @is_printed(piece))
 }
 
 fn Trial.pictures_in_place(self, guess: Str) -> List<Size> {
@@ -87,47 +73,62 @@ table Padding | start: Str | end: Str {
   both        | "x"        | "x"
 }
 
-// A word beside an attempt that has one or two of the pieces, whether the attempt does or not.
+// A word beside an attempt, which has one or two pieces.
 data Aside { piece: Pair, has_next: Bool, padding: Padding }
 
-fn asides_of(asides: [Aside]) -> Text {
-  words = asides.first_items(2).map(aside => {
-    letters = pairs[aside.piece..].first_items(if aside.has_next { 2 } else { 1 }).join("")
-    Text("{aside.padding.start}{letters}{aside.padding.end}")
+// Writes at most `limit` of the asides, and takes their letters from these pieces.
+fn asides_of(asides: [Aside], limit: Size, pieces: [Text]) -> Text {
+  words = asides.first_items(limit).map(aside => {
+    taken = pieces[aside.piece % pieces.size..].first_items(if aside.has_next { 2 } else { 1 })
+    Text("{aside.padding.start}{taken.join("")}{aside.padding.end}")
   })
 
   words.join(" ")
 }
 
-test "an attempt with the phrase's word lengths has just its right pictures, whatever is beside it" (
-  trial: Trial,
+// Leaves out bare pieces, which could be a part of an attempt or of a first reading.
+fn padded(asides: [Aside]) -> List<Aside> { asides.filter(aside => aside.padding is not :bare) }
+
+test "an attempt has every picture that it got right, whatever words are around it" (
+  drawn: Trial,
   before: List<Aside>,
   after: List<Aside>,
 ) {
-  attempt = trial.attempt().replace(" ", each(" ", ""))
-  guess = "{asides_of(before)} {attempt} {asides_of(after)}"
+  // The attempt is one word with all the print, and any number of its pictures may be wrong. The
+  // words around it repeat pieces that it has.
+  trial = Trial { ..drawn, cut: 0, wrong: drawn.wrong.filter(piece => not drawn.is_printed(piece)) }
+  kept = trial.right_pieces().map(piece => pairs[piece])
+  (opening, closing) = (asides_of(padded(before), 3, kept), asides_of(padded(after), 3, kept))
+  guess = "{opening} {trial.attempt()} {closing}"
+  expect trial.pictures_in_place(guess) == trial.pictures_due(guess)
+}
 
-  right = List.filled_by(6, piece => Size(piece)).filter(piece => trial.is_right(piece))
-  is_half_right = 4 * 2 * right.size >= guess.replace(" ", "").size + 12
-  has_print = trial.wrong.all(piece => not trial.is_printed(piece))
-  expect trial.pictures_in_place(guess)
-    == right.filter(piece => is_half_right and has_print and not trial.is_printed(piece))
+test "an attempt with the phrase's word lengths has just its right pictures, whatever is beside it" (
+  drawn: Trial,
+  before: List<Aside>,
+  after: List<Aside>,
+) {
+  trial = drawn.mostly_right()
+  attempt = trial.attempt().replace(" ", each(" ", ""))
+  guess = "{asides_of(before, 2, pairs)} {attempt} {asides_of(after, 2, pairs)}"
+  expect trial.pictures_in_place(guess) == trial.pictures_due(guess)
 }
 
 test "the letters inside words beside it don't matter to an attempt that's too long or short" (
-  trial: Trial,
+  drawn: Trial,
+  spoiled: Pair,
   before: List<Aside>,
   after: List<Aside>,
 ) {
-  // An attempt has all the printed letters, and here a bare piece could be a part of it.
-  sound = Trial { ..trial, printed: trial.printed.filter(piece => trial.is_right(piece)) }
-  opening = asides_of(before.filter(aside => aside.padding is not :bare))
-  closing = asides_of(after.filter(aside => aside.padding is not :bare))
+  // The attempt has all the print, and at least one wrong picture.
+  near = Trial { ..drawn, wrong: [spoiled] + drawn.wrong.first_items(1) }.mostly_right()
+  trial = Trial { ..near, printed: near.printed.filter(piece => near.is_right(piece)) }
+  (opening, closing) = (asides_of(padded(before), 2, pairs), asides_of(padded(after), 2, pairs))
 
-  (start, end) = sound.attempt().cut('z')
+  (start, end) = trial.attempt().cut('z')
   attempt = "{start}{each("", "zz")}{end else panic("some piece is wrong")}"
-  expect sound.pictures_in_place("{opening} {attempt} {closing}")
-    == sound.pictures_in_place("{blanked(opening)} {attempt} {blanked(closing)}")
+  expect trial.pictures_in_place("{opening} {attempt} {closing}")
+    == trial.pictures_in_place("{blanked(opening)} {attempt} {blanked(closing)}")
 }
 
 fn blanked(text: Str) -> Text { text.words().map(word => "x".repeat(word.size)).join(" ") }
