@@ -3,7 +3,7 @@
 
 import ./align { right_in }
 import ./placing { Slot, puzzle_of, text_of }
-import ./samples { dragon, rebus_of, stairs }
+import ./samples { dragon, evening, rebus_of, stairs }
 
 // ---- What makes an attempt ----
 
@@ -61,7 +61,7 @@ test "a piece that's out of step is in place if a word starts or ends with it" {
 }
 
 test "two wrong words for pictures aren't right for having the right length together" {
-  expect right_in(rebus_of("CA sera re", "Case rare"), each("CA blu tre", "cablu tre")) == []
+  expect right_in(evening(), each("CA blu tre", "cablu tre")) == []
 }
 
 type Division = Int where 0 <= it < 8
@@ -103,7 +103,7 @@ test "printed letters that stand alone out of order don't make a first reading" 
 }
 
 test "printed pieces beside an attempt don't make it a first reading" {
-  expect right_in(rebus_of("CA sera re", "Case rare"), each("ca case rade", "case rade, ca")) == [1]
+  expect right_in(evening(), each("ca case rade", "case rade, ca")) == [1]
   expect right_in(rebus_of("E lega nte", "Elegante"), "ma è eleganti") == [1]
 }
 
@@ -163,7 +163,7 @@ test "words beside an attempt of another length neither earn nor cost it a piece
   expect right_in(rebus_of("AB cd EF gh il mn", "abc defghilmn"), "xabcdx ab zefghilmn")
     == [3, 4, 5]
   expect right_in(stairs(), each("alite le scale", "forse alite le scale")) == [4]
-  expect right_in(rebus_of("CA sera re", "Case rare"), "capo blu, serata") == []
+  expect right_in(evening(), "capo blu, serata") == []
   expect right_in(rebus_of("AB cd ef gh il mn", "ab cdefghilmn"), "ab zzzzzghilmn xcdef ghilx")
     == []
 }

@@ -1,5 +1,5 @@
 import ./puzzle { Piece }
-import ./samples { dragon, rebus_of, stairs }
+import ./samples { dragon, evening, fishing, house, rebus_of, stairs }
 
 fn confirms(take pieces: List<Size>, next: Question, take words: List<Size> = []) -> Reply {
   :confirmation(Confirmation { pieces, words, next })
@@ -52,34 +52,27 @@ test "a guess in Latin-1 is refused, and changes nothing" {
   expect session.unsolved() == [1, 3, 5]
 }
 
-// Out of order on purpose.
-const stairs_hints: List<Hint> = [
-  Hint { about: :piece(4), strength: 9, text: "esca 9" },
-  Hint { about: :piece(1), strength: 5, text: "ali 5" },
-  Hint { about: :piece(4), strength: -1, text: "esca -1" },
-  Hint { about: :piece(2), strength: 5, text: "re 5, first" },
-  Hint { about: :piece(2), strength: 5, text: "re 5, second" },
-  Hint { about: :piece(1), strength: 2, text: "ali 2" },
-]
+// Each of these is named for its picture and its strength.
+const esca_minus_1 = Hint { about: :piece(4), strength: -1, text: "esca -1" }
+const ali_2 = Hint { about: :piece(1), strength: 2, text: "ali 2" }
+const ali_5 = Hint { about: :piece(1), strength: 5, text: "ali 5" }
+const re_5_first = Hint { about: :piece(2), strength: 5, text: "re 5, first" }
+const re_5_second = Hint { about: :piece(2), strength: 5, text: "re 5, second" }
+const esca_9 = Hint { about: :piece(4), strength: 9, text: "esca 9" }
 
-// Asks for help until the reply isn't a hint.
-fn Session.remaining_hints(edit self) -> List<Text> {
-  var texts = List<Text>()
-  while @help() is :hint(hint) { texts.push(hint.text) }
-  texts
-}
+// Out of order on purpose.
+const stairs_hints: List<Hint> = [esca_9, ali_5, esca_minus_1, re_5_first, re_5_second, ali_2]
 
 test "hints come gentlest first, then by fewer unknown letters, then as the author listed them" {
   var session = Session.new(stairs(stairs_hints))
-  expect session.remaining_hints()
-    == ["esca -1", "ali 2", "re 5, first", "re 5, second", "ali 5", "esca 9"]
+  expect session.remaining_hints() == [esca_minus_1, ali_2, re_5_first, re_5_second, ali_5, esca_9]
   expect session.help() == :question(:out_of_hints(1))
 }
 
 test "hints skip the pieces that a guess has solved, even inside a longer word" {
   var session = Session.new(stairs(stairs_hints))
   _ = session.guess("salire")
-  expect session.remaining_hints() == ["esca -1", "esca 9"]
+  expect session.remaining_hints() == [esca_minus_1, esca_9]
   expect session.help() == :question(:out_of_hints(4))
 }
 
@@ -95,13 +88,15 @@ test "a hint that's listed twice for a piece is given once" {
 }
 
 test "hints that differ only in space at their ends are given once, as the gentlest was written" {
-  var session = Session.new(stairs([
+  hints = [
     Hint { about: :piece(1), strength: 2, text: "Servono per volare." },
     Hint { about: :piece(1), strength: 1, text: "Servono per volare. " },
     Hint { about: :piece(1), strength: 3, text: "a _ _" },
     Hint { about: :piece(1), strength: 4, text: "_ _ a" },
-  ]))
-  expect session.remaining_hints() == ["Servono per volare. ", "a _ _", "_ _ a"]
+  ]
+
+  var session = Session.new(stairs(hints))
+  expect session.remaining_hints() == hints[1..]
   expect session.help() == :question(:out_of_hints(1))
 }
 
@@ -202,7 +197,7 @@ test "help after the end repeats the answer" {
 }
 
 test "a piece is solved once the words that it lies across are found" {
-  var session = Session.new(rebus_of("CA sera re", "Case rare"))
+  var session = Session.new(evening())
   expect session.guess("rare") == confirms([2], :what_is(1), words: [1])
   expect session.guess("case") == confirms([1], :write_phrase, words: [0])
 }
@@ -215,24 +210,21 @@ test "a word that wasn't confirmed doesn't help to solve a piece" {
 }
 
 test "a guess with all the words across a piece confirms it, even if it was solved" {
-  var session = Session.new(rebus_of("CA sera re", "Case rare"))
+  var session = Session.new(evening())
   _ = session.guess(each("", "sera", "rare case"))
   expect session.guess("rare case") == confirms([1, 2], :write_phrase, words: [0, 1])
 }
 
 test "a piece that words complete is listed in its place among the others" {
-  var session = Session.new(rebus_of("CA sera re", "Case rare"))
+  var session = Session.new(evening())
   _ = session.guess("case")
   expect session.guess("rare") == confirms([1, 2], :write_phrase, words: [1])
 }
 
 test "between equally gentle hints, it's the piece with the least left to find" {
-  var session = Session.new(stairs([
-    Hint { about: :piece(1), strength: 1, text: "ali" },
-    Hint { about: :piece(4), strength: 1, text: "esca" },
-  ]))
+  var session = Session.new(stairs(hints_about([1, 4])))
   expect session.guess("scale") == confirms([], :what_is(1), words: [2])
-  expect session.remaining_hints() == ["esca", "ali"]
+  expect session.remaining_hints() == hints_about([4, 1])
 }
 
 test "a near miss gets a question, and solves nothing" {
@@ -316,18 +308,13 @@ test "a word of the phrase isn't a near miss for a piece, or for another word" {
 test "help follows a near miss, but only among the gentlest hints" {
   var session = Session.new(stairs(stairs_hints))
   _ = session.guess("ala")
-  expect session.remaining_hints()
-    == ["esca -1", "ali 2", "ali 5", "re 5, first", "re 5, second", "esca 9"]
+  expect session.remaining_hints() == [esca_minus_1, ali_2, ali_5, re_5_first, re_5_second, esca_9]
 }
 
 test "help follows the latest near miss of a piece, whatever is guessed after it" {
-  var session = Session.new(stairs([
-    Hint { about: :piece(1), strength: 1, text: "ali" },
-    Hint { about: :piece(2), strength: 1, text: "re" },
-    Hint { about: :piece(4), strength: 1, text: "esca" },
-  ]))
+  var session = Session.new(stairs(hints_about([1, 2, 4])))
   for guess in ["ala", "pesca", each("piume", "scala")] { _ = session.guess(guess) }
-  expect session.remaining_hints() == ["esca", "re", "ali"]
+  expect session.remaining_hints() == hints_about([4, 2, 1])
 }
 
 test "a word is found by a guess that confirms it, and not by knowing its letters" {
@@ -387,13 +374,16 @@ fn session_with_both_kinds() -> Session {
   Session.new(stairs([steps_hint, verb_hint, hook_hint, fish_hint, article_hint]))
 }
 
-fn Session.expect_hints(edit self, hints: [Hint]) {
-  for hint in hints { expect @help() == :hint(hint) }
+// Asks for help until the reply isn't a hint.
+fn Session.remaining_hints(edit self) -> List<Hint> {
+  var hints = List<Hint>()
+  while @help() is :hint(hint) { hints.push(hint) }
+  hints
 }
 
 test "hints of both kinds come gentlest first, and pictures before words" {
   var session = session_with_both_kinds()
-  session.expect_hints([hook_hint, steps_hint, verb_hint, fish_hint, article_hint])
+  expect session.remaining_hints() == [hook_hint, steps_hint, verb_hint, fish_hint, article_hint]
   expect session.help() == :question(:out_of_hints(1))
   expect session.unfound() == [0, 1, 2]
   expect session.guess("le") == confirms([], :what_is(1), words: [1])
@@ -405,20 +395,20 @@ test "a word whose pictures are solved still gets its hint, before words with mo
   var session = session_with_both_kinds()
   expect session.guess("ali re") == confirms([1, 2], :what_is(4))
   expect session.unfound() == [0, 1, 2]
-  session.expect_hints([hook_hint, verb_hint, steps_hint])
+  expect session.remaining_hints() == [hook_hint, verb_hint, steps_hint, fish_hint, article_hint]
 }
 
 test "with every letter known, equally gentle hints about words come in the author's order" {
   var session = session_with_both_kinds()
   _ = session.guess("ali re esca")
-  session.expect_hints([steps_hint, verb_hint, article_hint])
+  expect session.remaining_hints() == [steps_hint, verb_hint, article_hint]
 }
 
 test "hints skip the words that are found" {
   var session = session_with_both_kinds()
   _ = session.guess("ali re esca")
   expect session.guess("salire le scala") == confirms([1, 2], :almost_word(2), words: [0, 1])
-  session.expect_hints([steps_hint])
+  expect session.remaining_hints() == [steps_hint]
   expect session.help() == :question(:out_of_word_hints(2))
 }
 
@@ -430,21 +420,21 @@ test "a wording is given once for a word, and again for the piece at the same po
   ]
 
   var session = Session.new(stairs(hints))
-  session.expect_hints([hints[2], hints[1]])
+  expect session.remaining_hints() == [hints[2], hints[1]]
   expect session.help() == :question(:out_of_hints(1))
 }
 
 test "a wording is given for each place of a word that's twice in the phrase" {
   hints = [0, 1].map(word => Hint { about: :word(word), strength: 1, text: "Senza fretta." })
   var session = Session.new(rebus_of("PI ano PI ano", "Piano piano", hints))
-  session.expect_hints(hints)
+  expect session.remaining_hints() == hints
 }
 
 test "help follows a near miss of a word" {
   var session = session_with_both_kinds()
   expect session.guess("ali re esca") == confirms([1, 2, 4], :regroup(0))
   expect session.guess("salite") == :question(:almost_word(0))
-  session.expect_hints([verb_hint, steps_hint, article_hint])
+  expect session.remaining_hints() == [verb_hint, steps_hint, article_hint]
   expect session.help() == :question(:out_of_word_hints(0))
 }
 
@@ -452,14 +442,14 @@ test "near misses of a word and of a picture are remembered separately" {
   var session = session_with_both_kinds()
   expect session.guess("salite") == :question(:almost_word(0))
   expect session.guess("pesca") == :question(:almost_piece(4))
-  session.expect_hints([hook_hint, verb_hint, steps_hint])
+  expect session.remaining_hints() == [hook_hint, verb_hint, steps_hint, fish_hint, article_hint]
 }
 
 test "help follows the latest near miss of a word that was asked about" {
   var session = session_with_both_kinds()
   for guess in ["scala", "salite"] { _ = session.guess(guess) }
   expect session.guess("scala pesca") == :question(:almost_piece(4))
-  session.expect_hints([hook_hint, verb_hint, steps_hint])
+  expect session.remaining_hints() == [hook_hint, verb_hint, steps_hint, fish_hint, article_hint]
 }
 
 test "a printed word is confirmed alone once an earlier guess has found a word next to it" {
@@ -478,23 +468,18 @@ test "a printed word is confirmed alone once an earlier guess has found a word n
 test "hints about anything else don't let a printed word be confirmed alone" {
   wings_hint = Hint { about: :piece(1), strength: 1, text: "Volano." }
   var session = Session.new(stairs([wings_hint, steps_hint, verb_hint, article_hint]))
-  session.expect_hints([wings_hint, steps_hint, verb_hint])
+  for hint in [wings_hint, steps_hint, verb_hint] { expect session.help() == :hint(hint) }
   expect session.guess("le") == :question(:what_is(1))
 }
 
 test "a printed word that's twice in the phrase is confirmed alone only where something led to it" {
   hint = Hint { about: :word(0), strength: 1, text: "Un articolo." }
   var session = Session.new(rebus_of("LE M ore E LE P ere", "Le more e le pere", [hint]))
-  session.expect_hints([hint])
+  expect session.remaining_hints() == [hint]
   expect session.guess("le") == confirms([], :what_is(2), words: [0])
   _ = session.guess("pere")
   expect session.guess("le, poi e") == confirms([], :what_is(2), words: [0, 3])
   expect session.guess("e") == confirms([], :what_is(2), words: [2])
-}
-
-// Its pictures are pieces 1, 2, 4 and 7.
-fn house(hints: [Hint] = []) -> Puzzle {
-  rebus_of("S ali re L esca LE DI casa", "Salire le scale di casa", hints)
 }
 
 fn shows(position: Size, letters: Str) -> Reply { :shown_word(ShownWord { position, letters }) }
@@ -605,15 +590,10 @@ test "a solver who types a shown word back finds it, whatever its letters" (text
 }
 
 fn hint_about(piece: Int) -> Hint { Hint { about: :piece(piece), strength: 1, text: "Guarda." } }
-
-// Each picture has one hint.
-fn hinted_session(reading: Str, phrase: Str) -> Session {
-  pictures = Session.new(rebus_of(reading, phrase)).unsolved()
-  Session.new(rebus_of(reading, phrase, pictures.map(piece => hint_about(piece))))
-}
+fn hints_about(pieces: [Int]) -> List<Hint> { pieces.map(piece => hint_about(piece)) }
 
 test "a picture inside a word beside an attempt isn't solved, and still gets its hint" {
-  var session = hinted_session("DR ago V ola N tè", "Drago volante")
+  var session = Session.new(dragon(hints_about([1, 3, 5])))
   expect session.guess("drago volanti, {each("ovviamente", "certamente", "niente")}")
     == confirms([1, 3], :almost_word(1), words: [0])
   expect session.help() == :hint(hint_about(5))
@@ -626,12 +606,12 @@ test "a word beside an attempt earns what it would alone" {
 }
 
 test "an attempt keeps a picture though a word beside it has the next one's letters" {
-  var session = hinted_session("CA sera re", "Case rare")
+  var session = Session.new(evening(hints_about([1, 2])))
   expect session.guess("case rade, {each("credo", "direi", "mi pare")}")
     == confirms([1], :almost_word(1), words: [0])
   expect session.help() == :hint(hint_about(2))
 
-  session = hinted_session("CA sera re", "Case rare")
+  session = Session.new(evening(hints_about([1, 2])))
   expect session.guess("case dare") == confirms([2], :almost_word(1), words: [0])
 }
 
@@ -649,7 +629,8 @@ test "an attempt keeps a picture though the word before it is a printed piece" {
 }
 
 test "only its own word solves both places of a word that's pictured twice" {
-  fresh = hinted_session("S ali re E S cende re", "Salire e scendere")
+  fresh =
+    Session.new(rebus_of("S ali re E S cende re", "Salire e scendere", hints_about([1, 2, 5, 6])))
   var session = copy fresh
   expect session.guess("salire e scendete, credo")
     == confirms([1, 2, 5], :almost_word(2), words: [0, 1])
@@ -663,18 +644,18 @@ test "only its own word solves both places of a word that's pictured twice" {
 }
 
 test "two wrong words don't solve a picture, though the phrase has the print as a word" {
-  var session = hinted_session("PER pesca re", "Per pescare")
+  var session = Session.new(fishing(hints_about([1, 2])))
   (guess, question) =
     each(("PER mela tre", Question.almost_piece(2)), ("PER uva mare", Question.what_is(1)))
   expect session.guess(guess) == :question(question)
-  session.expect_hints([hint_about(2), hint_about(1)])
+  expect session.remaining_hints() == hints_about([2, 1])
 }
 
 test "an attempt has its pictures, though the phrase has the print as a word" {
-  var session = hinted_session("PER pesca re", "Per pescare")
+  var session = Session.new(fishing(hints_about([1, 2])))
   expect session.guess("per pestare") == confirms([2], :almost_word(1))
 
-  session = hinted_session("PER pesca re", "Per pescare")
+  session = Session.new(fishing(hints_about([1, 2])))
   expect session.guess("per pescate") == confirms([1], :almost_word(1))
 }
 
@@ -736,11 +717,13 @@ test "the last hidden word is kept back even if it's printed" {
 }
 
 test "the lowest and highest strengths are ordered as any others" {
-  var session = Session.new(stairs([
+  hints = [
     Hint { about: :piece(1), strength: Int.max_value(), text: "ali" },
     Hint { about: :piece(2), strength: 0, text: "re" },
     Hint { about: :piece(4), strength: Int.min_value(), text: "esca" },
-  ]))
-  expect session.remaining_hints() == ["esca", "re", "ali"]
+  ]
+
+  var session = Session.new(stairs(hints))
+  expect session.remaining_hints() == hints.reversed()
   expect session.help() == :question(:out_of_hints(1))
 }

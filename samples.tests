@@ -21,4 +21,17 @@ pub fn stairs(hints: [Hint] = []) -> Puzzle {
 }
 
 // Its pictures are pieces 1, 3 and 5: a needle, a stadium wave and tea.
-pub fn dragon() -> Puzzle { rebus_of("DR ago V ola N tè", "Drago volante") }
+pub fn dragon(hints: [Hint] = []) -> Puzzle {
+  rebus_of("DR ago V ola N tè", "Drago volante", hints)
+}
+
+// Its pictures are pieces 1 and 2: an evening, which lies across both words, and a king.
+pub fn evening(hints: [Hint] = []) -> Puzzle { rebus_of("CA sera re", "Case rare", hints) }
+
+// Its pictures are pieces 1 and 2: a peach and a king. Its print is a word of the phrase.
+pub fn fishing(hints: [Hint] = []) -> Puzzle { rebus_of("PER pesca re", "Per pescare", hints) }
+
+// Its pictures are those of the stairs, and piece 7: a house.
+pub fn house(hints: [Hint] = []) -> Puzzle {
+  rebus_of("S ali re L esca LE DI casa", "Salire le scale di casa", hints)
+}
