@@ -130,7 +130,7 @@ Run `stet prove --thorough` and then `stet test --thorough --scripts` to check a
 | session/ | These are the session's helpers for credit, hints, questions and shown words, and the terms that its claims use. |
 | puzzle.stet, letters.stet | They check a rebus, and read a text as letters and words. |
 | align.stet, near.stet | They find the pictures and words that one guess has right, or nearly has. |
-| attempt.stet | It judges an attempt at the whole rebus, with the next four. Its tests have the worked examples for them all. |
+| attempt.stet | It judges an attempt at the whole rebus, with help from the next four files. Its tests have the worked examples for them all. |
 | locate.stet, first_reading.stet | They choose the words to judge, and set aside a guess that writes out the first reading. |
 | placing.stet, standing.stet | They find the pieces in those words, and decide which stand in their places. |
 | samples.tests, tests/games.tests, test/hosts.sh | They hold the sample rebuses, referee the random games, and run the C callers. |
